@@ -1,0 +1,29 @@
+// The tank's coordinates. x and y run along its floor from an origin that the caller chooses, and
+// heights are measured at right angles to them, so all three tilt with the aircraft.
+//
+// The ranges are far beyond any aircraft's tank, and keep the driver's arithmetic within 64 bits.
+
+pub const max_level_um = 40_000_000
+
+// No surface is further than this from the origin's height, at any position.
+pub const max_height_um = 60_000_000
+
+pub type Position = Int where -10_000 <= it <= 10_000
+pub type Length = Int where 1 <= it <= 10_000
+pub type Level = Int where -max_level_um <= it <= max_level_um
+pub type Height = Int where -max_height_um <= it <= max_height_um
+
+// A rise in millimeters per meter, which is also micrometers per millimeter.
+pub type Slope = Int where -1000 <= it <= 1000
+
+// A flat fuel surface: its height at the origin, and how it rises along x (pitch) and y (roll).
+pub data Surface { level_um: Level, pitch: Slope, roll: Slope }
+
+pub fn Surface.height_um(self, x_mm: Position, y_mm: Position) -> Height {
+  @level_um + @pitch * x_mm + @roll * y_mm
+}
+
+// The values that a height or a slope may have, including both ends.
+pub data Span { low: Height, high: Height }
+
+pub fn Span.has(self, value: Int) -> Bool { @low <= value <= @high }

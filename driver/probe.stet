@@ -1,0 +1,107 @@
+// Turns one probe's charge time into what it says about the fuel surface.
+//
+// A probe and the reference capacitor charge through the same resistor to the same threshold, so
+// their times are in the ratio of their capacitances, whatever the resistor and the clock are.
+import ./geometry { Height, Length, Level, Position, Span, max_height_um }
+
+pub type Femtofarads = Int where 0 <= it <= 10_000_000
+
+// Relative permittivity in thousandths, so air is 1000.
+pub type Permittivity = Int where 1000 < it <= 10_000
+
+// A type of fuel, as the range that its permittivity has over batches and temperatures.
+pub data Fuel { lowest: Permittivity, highest: Permittivity } where lowest <= highest
+
+pub fn Fuel.typical(self) -> Permittivity { (@lowest + @highest) / 2 }
+
+// An upright tube. In air it has dry_ff, and its lead adds stray_ff, which fuel doesn't change.
+pub data Probe {
+  name: Text,
+  x_mm: Position,
+  y_mm: Position,
+  bottom_mm: Position,
+  length_mm: Length,
+  dry_ff: Femtofarads,
+  stray_ff: Femtofarads = 0,
+} where dry_ff > 0
+
+// The timing circuit. A count may be off by jitter_ticks, besides being rounded to a whole tick.
+pub data Circuit { reference_ff: Femtofarads, jitter_ticks: u16 = 0 } where reference_ff > 0
+
+// Why a probe is left out.
+pub table Fault | description: Str {
+  water         | "fouled by water"
+  shorted       | "never charged"
+  open_circuit  | "reads less than a dry tube"
+  too_coarse    | "timed too coarsely to tell dry from covered"
+}
+
+// What a probe says about the height of the surface where it stands, in micrometers.
+pub type Status =
+  | dry(Height)        // The surface is no higher than this.
+  | wet(Height, Span)  // It crosses the tube, probably at this height and surely within the span.
+  | covered(Height)    // It's no lower than this.
+  | excluded(Fault)
+
+// The heights that the surface may have at a probe with this status.
+pub fn Status.span(self) -> Span {
+  match self {
+    :dry(high) => Span { low: -max_height_um, high }
+    :wet(_, span) => span
+    :covered(low) => Span { low, high: max_height_um }
+    :excluded(_) => Span { low: -max_height_um, high: max_height_um }
+  }
+}
+
+// A capacitance in femtofarads, as closely as it could be measured.
+type Measured = Int where -(1 << 56) <= it <= 1 << 56
+data Capacitance { low: Measured, high: Measured }
+
+pub fn Circuit.error_ticks(self) -> Int { Int(@jitter_ticks) + 1 }
+
+// ticks is none if the probe never reached the threshold.
+pub fn sense(probe: Probe, fuel: Fuel, circuit: Circuit, ticks: u32?, reference: u32) -> Status {
+  require reference > circuit.error_ticks()
+
+  count = ticks else return :excluded(:shorted)
+  classify(probe, fuel, capacitance(circuit, count, reference))
+}
+
+fn capacitance(circuit: Circuit, ticks: u32, reference: u32) -> Capacitance {
+  require reference > circuit.error_ticks()
+
+  error = circuit.error_ticks()
+  Capacitance {
+    low: circuit.reference_ff * max(ticks - error, 0) / (reference + error),
+    high: (circuit.reference_ff * (ticks + error)).ceil_div(reference - error),
+  }
+}
+
+fn classify(probe: Probe, fuel: Fuel, measured: Capacitance) -> Status {
+  least_gain = measured.low - probe.stray_ff - probe.dry_ff
+  most_gain = measured.high - probe.stray_ff - probe.dry_ff
+  if most_gain < 0 { return :excluded(:open_circuit) }
+
+  // Water's permittivity is about 80, so a few millimeters of it outweigh a tube full of fuel.
+  if least_gain > probe.dry_ff * (fuel.highest - 1000) / 1000 { return :excluded(:water) }
+
+  // A tube that only might be dry or covered isn't a depth either, since the surface could be any
+  // distance past its end.
+  may_be_dry = least_gain <= 0
+  may_be_covered = most_gain >= probe.dry_ff * (fuel.lowest - 1000) / 1000
+  if may_be_dry and may_be_covered { return :excluded(:too_coarse) }
+  if may_be_dry { return :dry(height_at(probe, most_gain, fuel.lowest) + 1) }
+  if may_be_covered { return :covered(height_at(probe, least_gain, fuel.highest)) }
+
+  low = height_at(probe, least_gain, fuel.highest)
+  high = height_at(probe, most_gain, fuel.lowest) + 1
+  :wet(height_at(probe, (least_gain + most_gain) / 2, fuel.typical()), Span { low, high })
+}
+
+// The height, rounded down, at which fuel adds gain_ff to a tube's capacitance.
+fn height_at(probe: Probe, gain_ff: Int, permittivity: Permittivity) -> Level {
+  require 0 <= gain_ff <= probe.dry_ff * (permittivity - 1000) / 1000
+
+  depth_um = gain_ff * probe.length_mm * 1_000_000 / (probe.dry_ff * (permittivity - 1000))
+  probe.bottom_mm * 1000 + depth_um
+}
