@@ -4,6 +4,7 @@ pub module
 
 import ./driver/geometry
 import ./driver/probe
+import ./driver/tank_table
 
 pub type Height = geometry.Height
 pub type Length = geometry.Length
@@ -19,6 +20,14 @@ pub type Fuel = probe.Fuel
 pub type Permittivity = probe.Permittivity
 pub type Probe = probe.Probe
 pub type Status = probe.Status
+pub type Axis = tank_table.Axis
+pub type AxisCount = tank_table.AxisCount
+pub type AxisStart = tank_table.AxisStart
+pub type AxisStep = tank_table.AxisStep
+pub type BadTable = tank_table.BadTable
+pub type Grid = tank_table.Grid
+pub type Milliliters = tank_table.Milliliters
+pub type TankTable = tank_table.TankTable
 
 // Typical permittivities from about 0 to 45 °C.
 pub const avgas: Fuel = Fuel { lowest: 1900, highest: 1980 }

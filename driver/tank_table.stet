@@ -1,0 +1,129 @@
+// A tank's volume at a grid of levels and slopes, and interpolation between them.
+import ./geometry { Level, Slope, Surface }
+
+pub type Milliliters = Int where 0 <= it <= 1_000_000_000
+
+pub type AxisStart = Int where -40_000 <= it <= 40_000
+pub type AxisStep = Int where 1 <= it <= 80_000
+pub type AxisCount = Int where 2 <= it <= 80_001
+
+// Evenly spaced points.
+pub data Axis { first: AxisStart, step: AxisStep, count: AxisCount }
+
+pub fn Axis.point(self, index: Int) -> Int {
+  require 0 <= index < @count
+
+  @first + index * @step
+}
+
+pub fn Axis.last(self) -> Int { @first + (@count - 1) * @step }
+
+// The surfaces that a table lists. The gauge takes it that the tank never tilts beyond its slopes.
+pub data Grid { levels_mm: Axis, pitches: Axis, rolls: Axis }
+  where levels_mm.last() <= 40_000
+    and -1000 <= pitches.first
+    and pitches.last() <= 1000
+    and -1000 <= rolls.first
+    and rolls.last() <= 1000
+
+pub fn Grid.size(self) -> Size { @pitches.count * @rolls.count * @levels_mm.count }
+
+pub fn Grid.covers(self, pitch: Int, roll: Int) -> Bool {
+  @pitches.first <= pitch <= @pitches.last() and @rolls.first <= roll <= @rolls.last()
+}
+
+// Apart from wrong_size, which has the size that the grid needs, each has an entry's position.
+pub type BadTable = wrong_size(Size) | not_empty(Size) | not_full(Size) | falls(Size)
+
+pub BadTable is Shown {
+  fn text(self) -> Text {
+    match self {
+      :wrong_size(needed) => "the tank table needs {needed} entries"
+      :not_empty(at) => "entry {at} of the tank table is at the lowest level, and isn't empty"
+      :not_full(at) => "entry {at} of the tank table is at the highest level, and isn't full"
+      :falls(at) => "entry {at} of the tank table has less fuel than the level below it"
+    }
+  }
+}
+
+pub type TankTable {
+  pub readonly grid: Grid,
+  pub readonly capacity_ml: Milliliters,
+  pub readonly tolerance_ml: Milliliters,
+  volumes: List<Milliliters>,
+} where volumes.size == grid.size()
+
+// volumes has a run of all the levels, from the lowest up, for each roll at each pitch. A run goes
+// from empty to full, so that levels beyond it need no entries. tolerance_ml is how far an
+// interpolated volume may be from the real one.
+pub fn TankTable.new(
+  grid: Grid,
+  capacity_ml: Milliliters,
+  tolerance_ml: Milliliters,
+  take volumes: List<Milliliters>,
+) -> TankTable fails BadTable {
+  if volumes.size != grid.size() { fail :wrong_size(grid.size()) }
+  for at, volume in volumes {
+    level = at % grid.levels_mm.count
+    if level == 0 and volume != 0 { fail :not_empty(at) }
+    if level == grid.levels_mm.count - 1 and volume != capacity_ml { fail :not_full(at) }
+    if level > 0 and volume < volumes[at - 1] { fail :falls(at) }
+  }
+
+  TankTable { grid, capacity_ml, tolerance_ml, volumes }
+}
+
+// The volume under a surface, by trilinear interpolation.
+pub fn TankTable.volume_ml(self, surface: Surface) -> Milliliters {
+  require @grid.covers(surface.pitch, surface.roll)
+
+  cell = Cell {
+    pitch: @grid.pitches.cell_of(surface.pitch),
+    roll: @grid.rolls.cell_of(surface.roll),
+  }
+
+  pitch_past = surface.pitch - @grid.pitches.point(cell.pitch)
+  roll_past = surface.roll - @grid.rolls.point(cell.roll)
+  @grid.blend(@corners(cell, surface.level_um), pitch_past, roll_past)
+}
+
+// The slopes between two neighboring pitches and two neighboring rolls, by the lower indexes.
+data Cell { pitch: Size, roll: Size }
+
+// The index of the point that starts the step with this value in it.
+fn Axis.cell_of(self, value: Int) -> Size {
+  require @first <= value <= @last()
+
+  min((value - @first) / @step, @count - 2)
+}
+
+// The volumes at a level for a cell's four corners, with the two at the lower pitch first.
+fn TankTable.corners(self, cell: Cell, level_um: Int) -> [Milliliters; 4] {
+  require cell.pitch < @grid.pitches.count - 1, cell.roll < @grid.rolls.count - 1
+
+  levels = @grid.levels_mm
+  step_um = levels.step * 1000
+
+  // The tank is still empty below the table, and still full above it.
+  rise_um = level_um.clamp(levels.first * 1000, levels.last() * 1000) - levels.first * 1000
+  level = min(rise_um / step_um, levels.count - 2)
+  past_um = rise_um - level * step_um
+
+  var corners: [Milliliters; 4] = [0; 4]
+  for corner in 0..4 {
+    run = (cell.pitch + corner / 2) * @grid.rolls.count + cell.roll + corner % 2
+    at = run * levels.count + level
+    corners[corner] = (@volumes[at] * (step_um - past_um) + @volumes[at + 1] * past_um) / step_um
+  }
+
+  corners
+}
+
+// Interpolates between a cell's corners, at slopes that are this far past its lowest ones.
+fn Grid.blend(self, corners: [Milliliters; 4], pitch_past: Int, roll_past: Int) -> Milliliters {
+  require 0 <= pitch_past <= @pitches.step, 0 <= roll_past <= @rolls.step
+
+  near = corners[0] * (@rolls.step - roll_past) + corners[1] * roll_past
+  far = corners[2] * (@rolls.step - roll_past) + corners[3] * roll_past
+  (near * (@pitches.step - pitch_past) + far * pitch_past) / (@pitches.step * @rolls.step)
+}

@@ -1,0 +1,46 @@
+const small_grid = Grid {
+  levels_mm: Axis { first: -100, step: 100, count: 3 },
+  pitches: Axis { first: -50, step: 100, count: 2 },
+  rolls: Axis { first: -40, step: 40, count: 3 },
+}
+
+const half_levels: [Milliliters] = [100, 500, 200, 300, 900, 400]
+
+fn small_volumes() -> List<Milliliters> {
+  var volumes = List<Milliliters>()
+  for half in half_levels { volumes.extend([0, half, 1000]) }
+  volumes
+}
+
+fn small_table() -> TankTable { TankTable(small_grid, 1000, 10, small_volumes()) }
+
+fn look_up(level_um: Level, pitch: Slope, roll: Slope) -> Int {
+  small_table().volume_ml(Surface { level_um, pitch, roll })
+}
+
+test look_up {
+  0, -50, -40        => 100
+  0, -50, 40         => 200
+  0, 50, 0           => 900
+  0, 50, 40          => 400
+  -25_000, -50, 0    => 375
+  25_000, -50, 0     => 625
+  0, -25, 0          => 600
+  0, -50, -30        => 200
+  50_000, 0, 20      => 750
+  -40_000_000, 7, 11 => 0
+  40_000_000, 7, 11  => 1000
+}
+
+fn table_with(at: Size, volume: Milliliters) -> TankTable {
+  var volumes = small_volumes()
+  volumes[at] = volume
+  TankTable(small_grid, 1000, 0, volumes)
+}
+
+test "a table that no tank could have is refused" {
+  expect TankTable(small_grid, 1000, 0, []) fails :wrong_size(18)
+  expect table_with(3, 1) fails :not_empty(3)
+  expect table_with(17, 999) fails :not_full(17)
+  expect table_with(4, 1001) fails :falls(5)
+}
