@@ -22,7 +22,6 @@ pub type Probe = probe.Probe
 pub type Status = probe.Status
 pub type Axis = tank_table.Axis
 pub type AxisCount = tank_table.AxisCount
-pub type AxisStart = tank_table.AxisStart
 pub type AxisStep = tank_table.AxisStep
 pub type BadTable = tank_table.BadTable
 pub type Grid = tank_table.Grid

@@ -1,14 +1,13 @@
 // A tank's volume at a grid of levels and slopes, and interpolation between them.
-import ./geometry { Level, Slope, Surface }
+import ./geometry { Level, Slope, Surface, max_level_um }
 
 pub type Milliliters = Int where 0 <= it <= 1_000_000_000
 
-pub type AxisStart = Int where -40_000 <= it <= 40_000
-pub type AxisStep = Int where 1 <= it <= 80_000
-pub type AxisCount = Int where 2 <= it <= 80_001
+pub type AxisStep = Int where 1 <= it <= 2 * max_level_um
+pub type AxisCount = Int where 2 <= it <= 1 << 16
 
 // Evenly spaced points.
-pub data Axis { first: AxisStart, step: AxisStep, count: AxisCount }
+pub data Axis { first: Level, step: AxisStep, count: AxisCount }
 
 pub fn Axis.point(self, index: Int) -> Int {
   require 0 <= index < @count
@@ -19,14 +18,14 @@ pub fn Axis.point(self, index: Int) -> Int {
 pub fn Axis.last(self) -> Int { @first + (@count - 1) * @step }
 
 // The surfaces that a table lists. The gauge takes it that the tank never tilts beyond its slopes.
-pub data Grid { levels_mm: Axis, pitches: Axis, rolls: Axis }
-  where levels_mm.last() <= 40_000
+pub data Grid { levels_um: Axis, pitches: Axis, rolls: Axis }
+  where levels_um.last() <= max_level_um
     and -1000 <= pitches.first
     and pitches.last() <= 1000
     and -1000 <= rolls.first
     and rolls.last() <= 1000
 
-pub fn Grid.size(self) -> Size { @pitches.count * @rolls.count * @levels_mm.count }
+pub fn Grid.size(self) -> Size { @pitches.count * @rolls.count * @levels_um.count }
 
 pub fn Grid.covers(self, pitch: Int, roll: Int) -> Bool {
   @pitches.first <= pitch <= @pitches.last() and @rolls.first <= roll <= @rolls.last()
@@ -64,13 +63,49 @@ pub fn TankTable.new(
 ) -> TankTable fails BadTable {
   if volumes.size != grid.size() { fail :wrong_size(grid.size()) }
   for at, volume in volumes {
-    level = at % grid.levels_mm.count
+    level = at % grid.levels_um.count
     if level == 0 and volume != 0 { fail :not_empty(at) }
-    if level == grid.levels_mm.count - 1 and volume != capacity_ml { fail :not_full(at) }
+    if level == grid.levels_um.count - 1 and volume != capacity_ml { fail :not_full(at) }
     if level > 0 and volume < volumes[at - 1] { fail :falls(at) }
   }
 
   TankTable { grid, capacity_ml, tolerance_ml, volumes }
+}
+
+// Makes a table from a function that gives the real volume under a surface. The tolerance is an
+// estimate, from trying the table on a grid four times as fine.
+pub fn TankTable.survey(
+  grid: Grid,
+  capacity_ml: Milliliters,
+  volume_under: fn(Surface) -> Milliliters,
+) -> TankTable fails BadTable {
+  var volumes = List<Milliliters>()
+  grid.each_surface(1, surface => volumes.push(volume_under(surface)))
+  chart = TankTable(grid, capacity_ml, 0, volumes)
+
+  var worst: Milliliters = 0
+  grid.each_surface(4, surface => {
+    worst = max(worst, (chart.volume_ml(surface) - volume_under(surface)).abs())
+  })
+
+  // A sharp bend between two samples can be a third worse than either, and both sides were rounded.
+  TankTable { ..chart, tolerance_ml: worst + worst / 3 + 3 }
+}
+
+// Visits surfaces in the table's order, with each step of the grid cut into this many parts.
+fn Grid.each_surface(self, parts: Int, visit: fn(Surface)) {
+  require 1 <= parts <= 4
+
+  for i in 0..=(@pitches.count - 1) * parts {
+    pitch = @pitches.first + i * @pitches.step / parts
+    for j in 0..=(@rolls.count - 1) * parts {
+      roll = @rolls.first + j * @rolls.step / parts
+      for k in 0..=(@levels_um.count - 1) * parts {
+        level_um = @levels_um.first + k * @levels_um.step / parts
+        visit(Surface { level_um, pitch, roll })
+      }
+    }
+  }
 }
 
 // The volume under a surface, by trilinear interpolation.
@@ -101,11 +136,11 @@ fn Axis.cell_of(self, value: Int) -> Size {
 fn TankTable.corners(self, cell: Cell, level_um: Int) -> [Milliliters; 4] {
   require cell.pitch < @grid.pitches.count - 1, cell.roll < @grid.rolls.count - 1
 
-  levels = @grid.levels_mm
-  step_um = levels.step * 1000
+  levels = @grid.levels_um
+  step_um = levels.step
 
   // The tank is still empty below the table, and still full above it.
-  rise_um = level_um.clamp(levels.first * 1000, levels.last() * 1000) - levels.first * 1000
+  rise_um = level_um.clamp(levels.first, levels.last()) - levels.first
   level = min(rise_um / step_um, levels.count - 2)
   past_um = rise_um - level * step_um
 

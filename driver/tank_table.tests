@@ -1,5 +1,5 @@
 const small_grid = Grid {
-  levels_mm: Axis { first: -100, step: 100, count: 3 },
+  levels_um: Axis { first: -100_000, step: 100_000, count: 3 },
   pitches: Axis { first: -50, step: 100, count: 2 },
   rolls: Axis { first: -40, step: 40, count: 3 },
 }
@@ -43,4 +43,11 @@ test "a table that no tank could have is refused" {
   expect table_with(3, 1) fails :not_empty(3)
   expect table_with(17, 999) fails :not_full(17)
   expect table_with(4, 1001) fails :falls(5)
+}
+
+test "a survey finds how far its table is from the tank" {
+  // This tank fills between 0 and 50 mm, which is half of one of the table's steps.
+  chart = TankTable.survey(small_grid, 1000, surface => (surface.level_um / 50).clamp(0, 1000))
+  expect chart.volume_ml(Surface { level_um: 50_000, pitch: 0, roll: 0 }) == 500
+  expect chart.tolerance_ml == 669
 }
