@@ -26,4 +26,6 @@ pub fn Surface.height_um(self, x_mm: Position, y_mm: Position) -> Height {
 // The values that a height or a slope may have, including both ends.
 pub data Span { low: Height, high: Height }
 
+pub fn Span.unknown() -> Span { Span { low: -max_height_um, high: max_height_um } }
+
 pub fn Span.has(self, value: Int) -> Bool { @low <= value <= @high }

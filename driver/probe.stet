@@ -49,7 +49,7 @@ pub fn Status.span(self) -> Span {
     :dry(high) => Span { low: -max_height_um, high }
     :wet(_, span) => span
     :covered(low) => Span { low, high: max_height_um }
-    :excluded(_) => Span { low: -max_height_um, high: max_height_um }
+    :excluded(_) => Span.unknown()
   }
 }
 

@@ -1,0 +1,170 @@
+// Works out which flat surfaces the probes allow, or which probe is to blame if they allow none.
+//
+// A flat surface has three degrees of freedom, so any four facts about it (its level, its pitch,
+// its roll or its height at a probe) are tied by a linear equation. These *parity equations* depend
+// only on where the probes stand, so they're listed once. Putting spans into one tests its four
+// facts against each other, and bounds each by the other three. By the duality of linear programs,
+// the best of those bounds is exact, so a reading takes one pass and no search.
+import ./geometry { Span, Surface, max_level_um }
+import ./probe { Probe, Status }
+
+// The equations grow as the fourth power of this. There are 3,876 for 16 probes.
+pub const max_probes = 16
+
+// Facts are numbered: the level, the pitch and the roll, and then each probe's height.
+const first_probe = 3
+const max_facts = first_probe + max_probes
+
+type Fact = Int where 0 <= it < max_facts
+type Spans = [Span; max_facts]
+
+// The smallest box around the surfaces that the probes allow.
+pub data Envelope { level_um: Span, pitch: Span, roll: Span }
+
+pub fn Envelope.has(self, surface: Surface) -> Bool {
+  @level_um.has(surface.level_um) and @pitch.has(surface.pitch) and @roll.has(surface.roll)
+}
+
+// The probes that could each explain a disagreement alone, by reading too high.
+pub type Suspects { facts: u32 }
+
+pub fn Suspects.has(self, probe: Size) -> Bool {
+  require probe < max_probes
+
+  (@facts >> (first_probe + probe)) & 1 == 1
+}
+
+pub fn Suspects.count(self) -> Int { (@facts >> first_probe).count_ones() }
+
+pub type Verdict = agree(Envelope) | disagree(Suspects)
+
+// A weight is at most twice the area of a triangle of probes, in square millimeters.
+type Weight = Int where -600_000_000 <= it <= 600_000_000
+data Term { fact: Fact, weight: Weight }
+
+// For every flat surface, these weighted facts add up to zero.
+type Equation = [Term; 4]
+
+pub type Layout { equations: List<Equation> }
+
+// How much a fact changes with the level, the pitch and the roll.
+data Row { level: Int, pitch: Int, roll: Int }
+  where 0 <= level <= 1 and -10_000 <= pitch <= 10_000 and -10_000 <= roll <= 10_000
+
+fn row_of(fact: Fact, probes: [Probe]) -> Row {
+  require fact < first_probe + probes.size
+
+  if fact < first_probe {
+    return Row { level: Int(fact == 0), pitch: Int(fact == 1), roll: Int(fact == 2) }
+  }
+
+  Row { level: 1, pitch: probes[fact - first_probe].x_mm, roll: probes[fact - first_probe].y_mm }
+}
+
+fn determinant(a: Row, b: Row, c: Row) -> Weight {
+  a.level * (b.pitch * c.roll - c.pitch * b.roll)
+    - b.level * (a.pitch * c.roll - c.pitch * a.roll)
+    + c.level * (a.pitch * b.roll - b.pitch * a.roll)
+}
+
+// The weights come from Cramer's rule.
+fn equation_of(facts: [Fact; 4], probes: [Probe]) -> Equation {
+  require every fact in facts { fact < first_probe + probes.size }
+
+  (a, b) = (row_of(facts[0], probes), row_of(facts[1], probes))
+  (c, d) = (row_of(facts[2], probes), row_of(facts[3], probes))
+  [
+    Term { fact: facts[0], weight: determinant(b, c, d) },
+    Term { fact: facts[1], weight: -determinant(a, c, d) },
+    Term { fact: facts[2], weight: determinant(a, b, d) },
+    Term { fact: facts[3], weight: -determinant(a, b, c) },
+  ]
+}
+
+pub fn Layout.new(probes: [Probe]) -> Layout {
+  require probes.size <= max_probes
+
+  var equations = List<Equation>()
+  for d in 0..first_probe + probes.size {
+    for c in 0..d {
+      for b in 0..c {
+        for a in 0..b { equations.push(equation_of([a, b, c, d], probes)) }
+      }
+    }
+  }
+
+  Layout { equations }
+}
+
+// Tests the probes' statuses against each other, and against the slopes that the tank can have.
+pub fn Layout.solve(self, statuses: [Status], pitches: Span, rolls: Span) -> Verdict {
+  require statuses.size <= max_probes
+
+  levels = Span { low: -max_level_um, high: max_level_um }
+  var spans: Spans = [Span.unknown(); max_facts]
+  spans[0] = levels
+  spans[1] = pitches
+  spans[2] = rolls
+  for i, status in statuses { spans[first_probe + i] = status.span() }
+
+  var bounds = [levels, pitches, rolls]
+  for equation in @equations {
+    sum = sum_of(equation, spans)
+    if sum.low > 0 or sum.high < 0 { return :disagree(@suspects(spans)) }
+    for term in equation {
+      if term.fact < first_probe {
+        bounds[term.fact] = narrowed(bounds[term.fact], term, sum, spans)
+      }
+    }
+  }
+
+  :agree(Envelope { level_um: bounds[0], pitch: bounds[1], roll: bounds[2] })
+}
+
+// Water only ever raises a reading. So a fouled probe is one whose lowering would help every
+// equation that fails.
+fn Layout.suspects(self, spans: Spans) -> Suspects {
+  var facts = ~u32(0)
+  for equation in @equations {
+    sum = sum_of(equation, spans)
+    if sum.low <= 0 <= sum.high { continue }
+
+    var would_help = u32(0)
+    for term in equation {
+      if term.weight.sign() == sum.low.sign() { would_help |= u32(1) << term.fact }
+    }
+
+    facts &= would_help
+  }
+
+  Suspects { facts }
+}
+
+// The values that a term, or a sum of terms, may have.
+type Weighted = Int where -(1 << 58) <= it <= 1 << 58
+data Range { low: Weighted, high: Weighted }
+
+fn Term.range(self, spans: Spans) -> Range {
+  (a, b) = (@weight * spans[@fact].low, @weight * spans[@fact].high)
+  Range { low: min(a, b), high: max(a, b) }
+}
+
+fn sum_of(equation: Equation, spans: Spans) -> Range {
+  (a, b) = (equation[0].range(spans), equation[1].range(spans))
+  (c, d) = (equation[2].range(spans), equation[3].range(spans))
+  Range { low: a.low + b.low + c.low + d.low, high: a.high + b.high + c.high + d.high }
+}
+
+// Narrows a fact's bounds to the values that the rest of its equation could cancel. It rounds
+// outward, and divides only if that helps, which it seldom does.
+fn narrowed(bounds: Span, term: Term, sum: Range, spans: Spans) -> Span {
+  if term.weight == 0 { return bounds }
+  own = term.range(spans)
+  (rest_low, rest_high) = (sum.low - own.low, sum.high - own.high)
+  (low, high) = if term.weight > 0 { (-rest_high, -rest_low) } else { (rest_low, rest_high) }
+  weight = term.weight.abs()
+  Span {
+    low: if low > bounds.low * weight { low.floor_div(weight) } else { bounds.low },
+    high: if high < bounds.high * weight { high.ceil_div(weight) } else { bounds.high },
+  }
+}
