@@ -1,0 +1,60 @@
+// Fits a flat surface through the probes that have a depth, by least squares.
+import ./envelope { Envelope }
+import ./geometry { Span, Surface }
+import ./probe { Probe, Status }
+
+// The slopes are drawn toward the envelope's middle about as hard as by two probes 5 mm apart. That
+// settles a slope which the depths leave open, as when they're in a line, and barely moves others.
+const pull_mm2 = 10.0
+
+// Sums over the wet probes, of positions in millimeters and heights (z) in micrometers.
+data Sums {
+  count: F64 = 0.0,
+  x: F64 = 0.0,
+  y: F64 = 0.0,
+  z: F64 = 0.0,
+  xx: F64 = 0.0,
+  xy: F64 = 0.0,
+  yy: F64 = 0.0,
+  xz: F64 = 0.0,
+  yz: F64 = 0.0,
+}
+
+fn Sums.add(edit self, x: F64, y: F64, z: F64) {
+  @count += 1.0
+  (@x, @y, @z) = (@x + x, @y + y, @z + z)
+  (@xx, @xy, @yy) = (@xx + x * x, @xy + x * y, @yy + y * y)
+  (@xz, @yz) = (@xz + x * z, @yz + y * z)
+}
+
+// Returns none if no probe has a depth. Dry and covered probes count only through the envelope,
+// which the surface is kept inside.
+pub fn fit(probes: [Probe], statuses: [Status], allowed: Envelope) -> Surface? {
+  require statuses.size == probes.size
+
+  var sums = Sums {}
+  for i, status in statuses {
+    if status is :wet(height, _) {
+      sums.add(F64(probes[i].x_mm), F64(probes[i].y_mm), F64(height))
+    }
+  }
+
+  if sums.count == 0.0 { return none }
+
+  // These are the normal equations, taken about the probes' centroid.
+  (x, y, z) = (sums.x / sums.count, sums.y / sums.count, sums.z / sums.count)
+  xx = sums.xx - sums.x * x + pull_mm2
+  xy = sums.xy - sums.x * y
+  yy = sums.yy - sums.y * y + pull_mm2
+  xz = sums.xz - sums.x * z + pull_mm2 * middle(allowed.pitch)
+  yz = sums.yz - sums.y * z + pull_mm2 * middle(allowed.roll)
+
+  determinant = xx * yy - xy * xy
+  pitch = nearest(allowed.pitch, (xz * yy - yz * xy) / determinant)
+  roll = nearest(allowed.roll, (yz * xx - xz * xy) / determinant)
+  Surface { level_um: nearest(allowed.level_um, z - F64(pitch) * x - F64(roll) * y), pitch, roll }
+}
+
+fn middle(span: Span) -> F64 { F64(span.low + span.high) / 2.0 }
+
+fn nearest(span: Span, value: F64) -> Int { value.round().to_int_clamped(span.low, span.high) }
