@@ -1,7 +1,9 @@
 // A tank's volume at a grid of levels and slopes, and interpolation between them.
-import ./geometry { Level, Slope, Surface, max_level_um }
+import ./geometry { Level, Span, Surface, max_level_um }
 
-pub type Milliliters = Int where 0 <= it <= 1_000_000_000
+const max_volume_ml = 1_000_000_000
+
+pub type Milliliters = Int where 0 <= it <= max_volume_ml
 
 pub type AxisStep = Int where 1 <= it <= 2 * max_level_um
 pub type AxisCount = Int where 2 <= it <= 1 << 16
@@ -9,7 +11,7 @@ pub type AxisCount = Int where 2 <= it <= 1 << 16
 // Evenly spaced points.
 pub data Axis { first: Level, step: AxisStep, count: AxisCount }
 
-pub fn Axis.point(self, index: Int) -> Int {
+fn Axis.point(self, index: Int) -> Int {
   require 0 <= index < @count
 
   @first + index * @step
@@ -122,6 +124,44 @@ pub fn TankTable.volume_ml(self, surface: Surface) -> Milliliters {
   @grid.blend(@corners(cell, surface.level_um), pitch_past, roll_past)
 }
 
+internal data Volumes { least_ml: Milliliters, most_ml: Milliliters } where least_ml <= most_ml
+
+// The least and the most that the table gives over a range of slopes. It takes the slopes one cell
+// of the grid at a time, and asks levels_at which levels go with those pitches and rolls. It
+// returns none if no level goes with any.
+internal fn TankTable.extremes(
+  self,
+  pitches: Span,
+  rolls: Span,
+  levels_at: fn(Span, Span) -> Span,
+) -> Volumes? {
+  require @grid.covers(pitches.low, rolls.low), @grid.covers(pitches.high, rolls.high)
+
+  var least: Milliliters = max_volume_ml, most: Milliliters = 0
+  for i in @grid.pitches.cell_of(pitches.low)..=@grid.pitches.cell_of(pitches.high) {
+    some_pitches = @grid.pitches.part_of(pitches, i)
+    for j in @grid.rolls.cell_of(rolls.low)..=@grid.rolls.cell_of(rolls.high) {
+      some_rolls = @grid.rolls.part_of(rolls, j)
+      levels = levels_at(some_pitches, some_rolls)
+      if levels.low > levels.high { continue }
+
+      // Volume never falls as the level rises, and within a cell it's linear in each slope. So the
+      // extremes are at the ends of all three.
+      lowest = @corners(Cell { pitch: i, roll: j }, levels.low)
+      highest = @corners(Cell { pitch: i, roll: j }, levels.high)
+      for pitch in [some_pitches.low, some_pitches.high] {
+        for roll in [some_rolls.low, some_rolls.high] {
+          (pitch_past, roll_past) = (pitch - @grid.pitches.point(i), roll - @grid.rolls.point(j))
+          least = min(least, @grid.blend(lowest, pitch_past, roll_past))
+          most = max(most, @grid.blend(highest, pitch_past, roll_past))
+        }
+      }
+    }
+  }
+
+  if least <= most { Volumes { least_ml: least, most_ml: most } } else { none }
+}
+
 // The slopes between two neighboring pitches and two neighboring rolls, by the lower indexes.
 data Cell { pitch: Size, roll: Size }
 
@@ -130,6 +170,12 @@ fn Axis.cell_of(self, value: Int) -> Size {
   require @first <= value <= @last()
 
   min((value - @first) / @step, @count - 2)
+}
+
+fn Axis.part_of(self, span: Span, cell: Size) -> Span {
+  require cell < @count - 1
+
+  Span { low: max(span.low, @point(cell)), high: min(span.high, @point(cell + 1)) }
 }
 
 // The volumes at a level for a cell's four corners, with the two at the lower pitch first.

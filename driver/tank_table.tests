@@ -1,3 +1,5 @@
+import ./geometry { Slope }
+
 const small_grid = Grid {
   levels_um: Axis { first: -100_000, step: 100_000, count: 3 },
   pitches: Axis { first: -50, step: 100, count: 2 },
@@ -50,4 +52,30 @@ test "a survey finds how far its table is from the tank" {
   chart = TankTable.survey(small_grid, 1000, surface => (surface.level_um / 50).clamp(0, 1000))
   expect chart.volume_ml(Surface { level_um: 50_000, pitch: 0, roll: 0 }) == 500
   expect chart.tolerance_ml == 669
+}
+
+type Pitch = Int where -50 <= it <= 50
+type Roll = Int where -40 <= it <= 40
+type NearLevel = Int where -120_000 <= it <= 120_000
+
+fn between(a: Level, b: Level) -> Span { Span { low: min(a, b), high: max(a, b) } }
+
+test "the extremes are those of trying every slope" (
+  p: [Pitch; 2],
+  r: [Roll; 2],
+  l: [NearLevel; 2],
+) {
+  (pitches, rolls, levels) = (between(p[0], p[1]), between(r[0], r[1]), between(l[0], l[1]))
+  chart = small_table()
+  var least_ml = 1000, most_ml = 0
+  for pitch in pitches.low..=pitches.high {
+    for roll in rolls.low..=rolls.high {
+      for level_um in [levels.low, (levels.low + levels.high) / 2, levels.high] {
+        volume = chart.volume_ml(Surface { level_um, pitch, roll })
+        (least_ml, most_ml) = (min(least_ml, volume), max(most_ml, volume))
+      }
+    }
+  }
+
+  expect chart.extremes(pitches, rolls, (_, _) => levels) == Volumes { least_ml, most_ml }
 }

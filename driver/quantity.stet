@@ -1,0 +1,77 @@
+// Turns the surfaces that the probes allow into an amount of fuel.
+import ./envelope { Envelope }
+import ./fit { fit }
+import ./geometry { Position, Span, Surface }
+import ./probe { Probe, Status }
+import ./tank_table { Milliliters, TankTable }
+
+// The amount to show, between the least and the most that there could be. The surface is the one
+// that was fitted, or none if no probe had a depth.
+pub type Quantity {
+  pub readonly low_ml: Milliliters,
+  pub readonly best_ml: Milliliters,
+  pub readonly high_ml: Milliliters,
+  pub readonly surface: Surface?,
+}
+  claim @low_ml <= @best_ml <= @high_ml
+
+pub Quantity is Shown {
+  // The bounds are rounded outward, so that they still hold.
+  fn text(self) -> Text {
+    "{liters(@best_ml + 50)} L ({liters(@low_ml)} to {liters(@high_ml + 99)})"
+  }
+}
+
+fn liters(ml: Int) -> Text { "{ml / 1000}.{ml / 100 % 10}" }
+
+pub fn estimate(
+  tank: TankTable,
+  probes: [Probe],
+  statuses: [Status],
+  allowed: Envelope,
+) -> Quantity {
+  require statuses.size == probes.size
+  claim result.high_ml <= tank.capacity_ml
+
+  volumes = tank.extremes(allowed.pitch, allowed.roll, (pitches, rolls) => {
+    levels_at(probes, statuses, Envelope { ..allowed, pitch: pitches, roll: rolls })
+  }) else panic("the probes agree on a surface, so one of the table's cells has it")
+
+  // The table's own error widens the bounds, but not past empty or full.
+  high_ml = min(volumes.most_ml + tank.tolerance_ml, tank.capacity_ml)
+  low_ml = (volumes.least_ml - tank.tolerance_ml).clamp(0, high_ml)
+
+  surface = fit(probes, statuses, allowed)
+  best_ml = match surface {
+    // The envelope is a box, so a surface in its corner can be one that a probe rules out.
+    some(fitted) => tank.volume_ml(fitted).clamp(low_ml, high_ml)
+    none if statuses.any(status => status is :covered(_)) => (low_ml + high_ml) / 2
+
+    // No probe touches fuel, so the pilot isn't promised any that only might be there.
+    none => low_ml
+  }
+
+  Quantity { low_ml, best_ml, high_ml, surface }
+}
+
+// The levels that every probe allows at some slope in a part of the envelope. Where few probes are
+// wet the slopes are wide open, and this is much narrower than the envelope's own span.
+fn levels_at(probes: [Probe], statuses: [Status], part: Envelope) -> Span {
+  require statuses.size == probes.size
+
+  var low = Int(part.level_um.low), high = Int(part.level_um.high)
+  for i, status in statuses {
+    (least_along, most_along) = rises(part.pitch, probes[i].x_mm)
+    (least_across, most_across) = rises(part.roll, probes[i].y_mm)
+    low = max(low, status.span().low - most_along - most_across)
+    high = min(high, status.span().high - least_along - least_across)
+  }
+
+  Span { low, high }
+}
+
+// The least and the most that these slopes rise over a distance.
+fn rises(slopes: Span, distance_mm: Position) -> (Int, Int) {
+  (a, b) = (slopes.low * distance_mm, slopes.high * distance_mm)
+  (min(a, b), max(a, b))
+}
