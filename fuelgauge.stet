@@ -1,9 +1,15 @@
 // A fuel gauge driver for a tank with several capacitive probes.
+//
+// It times each probe against a reference capacitor, finds the flat surfaces that agree with them,
+// and looks those up in a tank table. A reading depends only on its own timings, so a probe is back
+// in use as soon as its fault clears.
 
 pub module
 
+import ./driver/envelope { Layout, max_probes }
 import ./driver/geometry
 import ./driver/probe
+import ./driver/quantity
 import ./driver/tank_table
 
 pub type Height = geometry.Height
@@ -20,6 +26,7 @@ pub type Fuel = probe.Fuel
 pub type Permittivity = probe.Permittivity
 pub type Probe = probe.Probe
 pub type Status = probe.Status
+pub type Quantity = quantity.Quantity
 pub type Axis = tank_table.Axis
 pub type AxisCount = tank_table.AxisCount
 pub type AxisStep = tank_table.AxisStep
@@ -34,3 +41,112 @@ pub const jet_a1: Fuel = Fuel { lowest: 2080, highest: 2160 }
 
 // Car gasoline with no ethanol in it.
 pub const mogas: Fuel = Fuel { lowest: 1980, highest: 2100 }
+
+// It takes three points to fix a flat surface.
+const min_probes = 3
+
+// A probe's number is its position in the list that the gauge was given.
+pub type Channel = reference | probe(Size)
+
+pub port ChargeTimer {
+  // Discharges a channel, and counts the ticks that it takes to charge to the threshold. It returns
+  // none if the counter runs out first.
+  time(channel: Channel) -> u32?
+}
+
+pub table NoReading | description: Str {
+  no_reference      | "the reference capacitor couldn't be timed"
+  too_few_probes    | "too few good probes"
+  probes_disagree   | "no flat surface within the table's slopes fits the probes"
+}
+
+pub type Outcome = quantity(Quantity) | no_reading(NoReading)
+pub data Exclusion { name: Text, fault: Fault }
+
+// There's a status for every probe, in the gauge's order.
+pub data Reading { outcome: Outcome, excluded: List<Exclusion>, statuses: List<Status> }
+
+pub Reading is Shown {
+  fn text(self) -> Text {
+    var line = match @outcome {
+      :quantity(found) => "{found}"
+      :no_reading(reason) => "no reading: {reason.description}"
+    }
+
+    for left_out in @excluded { line.add("; {left_out.name}: {left_out.fault.description}") }
+    line
+  }
+}
+
+pub type BadProbes = too_few | too_many | same_name(Text)
+
+pub BadProbes is Shown {
+  fn text(self) -> Text {
+    match self {
+      :too_few => "a gauge needs at least {min_probes} probes"
+      :too_many => "a gauge can have at most {max_probes} probes"
+      :same_name(name) => "two probes are named {name}"
+    }
+  }
+}
+
+// Assign to fuel when the tank is filled with another type.
+pub type Gauge {
+  pub fuel: Fuel,
+  tank: TankTable,
+  probes: List<Probe>,
+  circuit: Circuit,
+  layout: Layout,
+} where probes.size <= max_probes
+
+pub fn Gauge.new(take tank: TankTable, probes: [Probe], circuit: Circuit, fuel: Fuel) -> Gauge
+    fails BadProbes {
+  if probes.size < min_probes { fail :too_few }
+  if probes.size > max_probes { fail :too_many }
+
+  // Otherwise an exclusion wouldn't say which probe to look at.
+  for i, tube in probes {
+    if probes[..i].any(earlier => earlier.name == tube.name) { fail :same_name(tube.name) }
+  }
+
+  Gauge { fuel, tank, probes, circuit, layout: Layout(probes) }
+}
+
+// Times the reference and then each probe, and works out how much fuel there is.
+pub fn Gauge.read(self) -> Reading uses ChargeTimer {
+  var statuses = List.filled(@probes.size, Status.excluded(:no_reference))
+  var outcome = Outcome.no_reading(:no_reference)
+  if ChargeTimer.time(:reference) is some(reference) and reference > @circuit.error_ticks() {
+    for i, tube in @probes {
+      statuses[i] = probe.sense(tube, @fuel, @circuit, ChargeTimer.time(:probe(i)), reference)
+    }
+
+    outcome = @outcome_of(statuses)
+  }
+
+  Reading { outcome, excluded: exclusions(@probes, statuses), statuses }
+}
+
+fn Gauge.outcome_of(self, statuses: [Status]) -> Outcome {
+  require statuses.size == @probes.size
+
+  if statuses.count(status => status is not :excluded(_)) < min_probes {
+    return :no_reading(:too_few_probes)
+  }
+
+  match @layout.solve(statuses, @tank.grid.pitches.span(), @tank.grid.rolls.span()) {
+    :agree(allowed) => :quantity(quantity.estimate(@tank, @probes, statuses, allowed))
+    :disagree(_) => :no_reading(:probes_disagree)
+  }
+}
+
+fn exclusions(probes: [Probe], statuses: [Status]) -> List<Exclusion> {
+  require statuses.size == probes.size
+
+  var found = List<Exclusion>()
+  for i, status in statuses {
+    if status is :excluded(fault) { found.push(Exclusion { name: probes[i].name, fault }) }
+  }
+
+  found
+}

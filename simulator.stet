@@ -3,7 +3,11 @@
 
 pub module
 
-import ./fuelgauge { Axis, BadTable, Grid, Length, Milliliters, Surface, TankTable }
+import random
+import ./fuelgauge {
+  Axis, BadTable, Channel, ChargeTimer, Circuit, Fuel, Grid, Length, Milliliters, Probe, Surface,
+  TankTable,
+}
 
 // A real fuel surface, with slopes in millimeters per meter.
 pub data Plane { level_mm: F64, pitch: F64 = 0.0, roll: F64 = 0.0 }
@@ -95,4 +99,72 @@ pub fn BoxTank.survey(self, max_slope: SlopeLimit) -> TankTable fails BadTable {
 fn around_zero(max_slope: SlopeLimit, steps_each_way: Int) -> Axis {
   step = max_slope.ceil_div(steps_each_way)
   Axis { first: -step * steps_each_way, step, count: 2 * steps_each_way + 1 }
+}
+
+const water_permittivity = 80.0
+
+// What can be wrong with a probe. Water is measured in millimeters, from the bottom of the tube.
+pub type Condition = sound | water(F64) | broken_lead | shorted
+
+// Probes in a tank, and the circuit that times them. Change the public fields between readings.
+pub type Rig {
+  pub surface: Plane,
+  pub permittivity: F64,
+  pub conditions: List<Condition>,
+
+  // This stands for the resistor, the threshold and the clock. 1 MΩ and 100 MHz give about 100.
+  pub ticks_per_pf: F64,
+  probes: List<Probe>,
+  circuit: Circuit,
+  noise: random.Rng,
+} where conditions.size == probes.size
+
+// The probes start sound, in a typical batch of the fuel. The same seed repeats the same jitter.
+pub fn Rig.new(
+  probes: [Probe],
+  circuit: Circuit,
+  fuel: Fuel,
+  surface: Plane,
+  seed: Int = 0,
+) -> Rig {
+  Rig {
+    surface,
+    permittivity: F64(fuel.typical()) / 1000.0,
+    conditions: List.filled(probes.size, Condition.sound),
+    ticks_per_pf: 100.0,
+    probes,
+    circuit,
+    noise: random.new(seed),
+  }
+}
+
+pub Rig is ChargeTimer {
+  fn time(edit self, channel: Channel) -> u32? {
+    femtofarads = match channel {
+      :reference => F64(@circuit.reference_ff)
+      :probe(index) => try @capacitance_ff(index)
+    }
+
+    ticks = try (femtofarads * @ticks_per_pf / 1000.0).floor().to_int(0, 1 << 32)
+    jitter = Int(@circuit.jitter_ticks)
+    u32.of(max(ticks + @noise.below(2 * jitter + 1) - jitter, 0))
+  }
+}
+
+// The water, the fuel and the air in a tube are capacitors in parallel. A short has no capacitance.
+fn Rig.capacitance_ff(self, index: Size) -> F64? {
+  tube = @probes.get(index) else panic("the gauge has more probes than the rig")
+  length = F64(tube.length_mm)
+  water = match @conditions[index] {
+    :sound => 0.0
+    :water(depth) => depth.clamp(0.0, length)
+    :broken_lead => return F64(tube.stray_ff)
+    :shorted => return none
+  }
+
+  depth = @surface.height_mm(F64(tube.x_mm), F64(tube.y_mm)) - F64(tube.bottom_mm)
+  fuel = depth.clamp(water, length) - water
+  air = length - water - fuel
+  mean_permittivity = (water * water_permittivity + fuel * @permittivity + air) / length
+  F64(tube.stray_ff) + F64(tube.dry_ff) * mean_permittivity
 }

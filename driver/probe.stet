@@ -34,6 +34,7 @@ pub table Fault | description: Str {
   shorted       | "never charged"
   open_circuit  | "reads less than a dry tube"
   too_coarse    | "timed too coarsely to tell dry from covered"
+  no_reference  | "has no reference timing to compare with"
 }
 
 // What a probe says about the height of the surface where it stands, in micrometers.

@@ -19,6 +19,12 @@ fn Axis.point(self, index: Int) -> Int {
 
 pub fn Axis.last(self) -> Int { @first + (@count - 1) * @step }
 
+pub fn Axis.span(self) -> Span {
+  require @last() <= max_level_um
+
+  Span { low: @first, high: @last() }
+}
+
 // The surfaces that a table lists. The gauge takes it that the tank never tilts beyond its slopes.
 pub data Grid { levels_um: Axis, pitches: Axis, rolls: Axis }
   where levels_um.last() <= max_level_um
