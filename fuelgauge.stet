@@ -6,7 +6,7 @@
 
 pub module
 
-import ./driver/envelope { Layout, max_probes }
+import ./driver/envelope { Layout, Verdict, max_probes }
 import ./driver/geometry
 import ./driver/probe
 import ./driver/quantity
@@ -121,23 +121,41 @@ pub fn Gauge.read(self) -> Reading uses ChargeTimer {
       statuses[i] = probe.sense(tube, @fuel, @circuit, ChargeTimer.time(:probe(i)), reference)
     }
 
-    outcome = @outcome_of(statuses)
+    outcome = @cross_check(edit statuses)
   }
 
   Reading { outcome, excluded: exclusions(@probes, statuses), statuses }
 }
 
-fn Gauge.outcome_of(self, statuses: [Status]) -> Outcome {
+// A trace of water leaves a probe in range, and shows only against the others. So if they disagree,
+// this excludes every probe that could be the cause, and tries the rest.
+fn Gauge.cross_check(self, edit statuses: [Status]) -> Outcome {
   require statuses.size == @probes.size
+
+  var verdict = @solve(statuses)
+  if verdict is :disagree(suspects) {
+    fault: Fault = if suspects.count() == 1 { :water } else { :suspect }
+    for i in 0..statuses.size {
+      if suspects.has(i) { statuses[i] = :excluded(fault) }
+    }
+
+    verdict = @solve(statuses)
+  }
 
   if statuses.count(status => status is not :excluded(_)) < min_probes {
     return :no_reading(:too_few_probes)
   }
 
-  match @layout.solve(statuses, @tank.grid.pitches.span(), @tank.grid.rolls.span()) {
+  match verdict {
     :agree(allowed) => :quantity(quantity.estimate(@tank, @probes, statuses, allowed))
     :disagree(_) => :no_reading(:probes_disagree)
   }
+}
+
+fn Gauge.solve(self, statuses: [Status]) -> Verdict {
+  require statuses.size == @probes.size
+
+  @layout.solve(statuses, @tank.grid.pitches.span(), @tank.grid.rolls.span())
 }
 
 fn exclusions(probes: [Probe], statuses: [Status]) -> List<Exclusion> {

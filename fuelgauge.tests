@@ -1,3 +1,4 @@
+import random
 import ./simulator { BoxTank, Condition, Rig }
 
 const wing = BoxTank { length_mm: 1200, width_mm: 600, height_mm: 200 }
@@ -104,4 +105,116 @@ test "a gauge needs three to sixteen probes, with names of their own" {
   expect Gauge(wing_table, many[..2], board, avgas) fails :too_few
   expect Gauge(wing_table, many, board, avgas) fails :too_many
   expect Gauge(wing_table, [many[0], many[1], many[0]], board, avgas) fails :same_name("0")
+}
+
+test "a trace of water is found by the other probes, and has no effect" {
+  (index, gauge) = (each(0..6), wing_gauge())
+  var rig = rig_with(60_000, 60.0, -30.0)
+  rig.conditions[index] = :water(each(0.7, 0.9))
+  fouled = gauge.read_from(rig)
+  expect fouled.excluded == [Exclusion { name: six_probes[index].name, fault: :water }]
+  expect fouled.shows(60_000)
+
+  rig.conditions[index] = :broken_lead
+  expect gauge.read_from(rig).outcome == fouled.outcome
+  rig.conditions[index] = :sound
+  expect gauge.read_from(rig).excluded.is_empty()
+}
+
+test "if either of two probes could be fouled, neither is trusted" {
+  corners = [six_probes[0], six_probes[1], six_probes[4], six_probes[5]]
+  var rig = Rig(corners, board, avgas, wing.settle(60_000))
+  rig.conditions[each(0, 3)] = :water(0.7)
+  expect "{Gauge(wing_table, corners, board, avgas).read_from(rig)}"
+    == "no reading: too few good probes; a: may be fouled by water; f: may be fouled by water"
+}
+
+test "there's no reading if no one probe explains a disagreement" {
+  var rig = rig_with(60_000)
+  rig.conditions[0] = :water(1.0)
+  rig.conditions[3] = :water(1.0)
+  expect wing_gauge().read_from(rig).outcome is :no_reading(:probes_disagree)
+}
+
+test "there's no reading on a slope that's plainly steeper than the table's" {
+  expect wing_gauge().read_from(rig_with(70_000, 0.0, 260.0)).outcome
+    is :no_reading(:probes_disagree)
+}
+
+// A tank, its probes, a circuit, a batch of fuel and a slope, all drawn at random.
+data Trial { gauge: Gauge, rig: Rig, volume_ml: Int }
+
+// The ends of a range are where bounds break, so each comes up a quarter of the time.
+fn draw(edit rng: random.Rng, low: Int, high: Int) -> F64 {
+  F64(low) + F64(high - low) * (rng.float() * 2.0 - 0.5).clamp(0.0, 1.0)
+}
+
+fn trials(seed: u32) -> List<Trial> {
+  var rng = random.new(seed)
+  tank = BoxTank {
+    length_mm: 200 + rng.below(2000),
+    width_mm: 200 + rng.below(1000),
+    height_mm: 60 + rng.below(500),
+  }
+
+  probes = List.filled_by(3 + rng.below(7), i => {
+    bottom_mm = rng.below(tank.height_mm / 3)
+    Probe {
+      name: "{i}",
+      x_mm: rng.below(tank.length_mm) - tank.length_mm / 2,
+      y_mm: rng.below(tank.width_mm) - tank.width_mm / 2,
+      bottom_mm,
+      length_mm: tank.height_mm - bottom_mm - rng.below(tank.height_mm / 3),
+      dry_ff: 20_000 + rng.below(200_000),
+      stray_ff: rng.below(100_000),
+    }
+  })
+
+  circuit = Circuit { reference_ff: 50_000 + rng.below(400_000), jitter_ticks: u16(rng.below(8)) }
+  fuel = [avgas, jet_a1, mogas, Fuel { lowest: 2000, highest: 2000 }][rng.below(4)]
+  steepest = 20 + rng.below(300)
+  gauge = Gauge(tank.survey(steepest), probes, circuit, fuel)
+  List.filled_by(100, i => {
+    volume_ml = (rng.below(24) - 2).clamp(0, 19) * tank.capacity_ml() / 19
+    (pitch, roll) = (draw(edit rng, -steepest, steepest), draw(edit rng, -steepest, steepest))
+    var rig = Rig(probes, circuit, fuel, tank.settle(volume_ml, pitch, roll), i)
+    rig.permittivity = draw(edit rng, fuel.lowest, fuel.highest) / 1000.0
+    rig.ticks_per_pf = draw(edit rng, 30, 2000)
+    Trial { gauge, rig, volume_ml }
+  })
+}
+
+test "sound probes are all used, and the bounds have the real volume" (seed: u32) {
+  for trial in trials(seed) {
+    reading = trial.gauge.read_from(trial.rig)
+    expect reading.excluded.is_empty()
+    expect reading.amount().low_ml <= trial.volume_ml <= reading.amount().high_ml
+
+    for i, tube in trial.gauge.probes {
+      height = trial.rig.surface.height_mm(F64(tube.x_mm), F64(tube.y_mm))
+      span = reading.statuses[i].span()
+      expect F64(span.low) <= height * 1000.0 <= F64(span.high)
+      if reading.statuses[i] is :wet(_, _) {
+        expect F64(tube.bottom_mm) < height < F64(tube.bottom_mm + tube.length_mm)
+      }
+    }
+  }
+}
+
+// Water that passes for fuel excludes nothing, and no gauge could tell it from a sound tank.
+test "a sound probe is never dropped in place of the fouled one" (seed: u32) {
+  for i, trial in trials(seed) {
+    var rig = trial.rig
+    fouled = i % rig.conditions.size
+    rig.conditions[fouled] = :water(0.01 * F64(1.08).powi(i))
+    reading = trial.gauge.read_from(rig)
+    expect reading.outcome is not :no_reading(:probes_disagree)
+
+    // The last few have over 10 mm of water, which outweighs the longest tube full of fuel.
+    if reading.excluded.is_empty() and i < 90 { continue }
+    expect reading.statuses[fouled] is :excluded(:water | :suspect)
+    if reading.outcome is :quantity(found) {
+      expect found.low_ml <= trial.volume_ml <= found.high_ml
+    }
+  }
 }

@@ -31,6 +31,7 @@ pub data Circuit { reference_ff: Femtofarads, jitter_ticks: u16 = 0 } where refe
 // Why a probe is left out.
 pub table Fault | description: Str {
   water         | "fouled by water"
+  suspect       | "may be fouled by water"
   shorted       | "never charged"
   open_circuit  | "reads less than a dry tube"
   too_coarse    | "timed too coarsely to tell dry from covered"
