@@ -218,3 +218,41 @@ test "a sound probe is never dropped in place of the fouled one" (seed: u32) {
     }
   }
 }
+
+type Probes = List<Probe> where 3 <= it.size <= max_probes
+
+const largest = BoxTank { length_mm: 10_000, width_mm: 10_000, height_mm: 10_000 }
+const largest_table = largest.survey(1000)
+
+fn largest_gauge(probes: Probes, circuit: Circuit, fuel: Fuel) -> Gauge {
+  named = List.filled_by(probes.size, i => Probe { ..probes[i], name: "{i}" })
+  Gauge(largest_table, named, circuit, fuel)
+}
+
+// Nothing provides the timer, so its counts are generated too.
+test "any counts from any probes give a reading" (probes: Probes, circuit: Circuit, fuel: Fuel) {
+  expect largest_gauge(probes, circuit, fuel).read().statuses.size == probes.size
+}
+
+test "the bounds hold with every size at its limit" {
+  ends = [-10_000, -3000, 4000, 10_000]
+  probes = List.filled_by(max_probes, i => Probe {
+    name: "",
+    x_mm: ends[i % 4],
+    y_mm: ends[i / 4],
+    bottom_mm: (i % 3 - 1) * 10_000,
+    length_mm: 10_000,
+    dry_ff: 10_000_000,
+    stray_ff: 10_000_000,
+  })
+
+  circuit = Circuit { reference_ff: 10_000_000, jitter_ticks: each(0, 0xffff) }
+  fuel = Fuel { lowest: 9990, highest: 10_000 }
+  volume = each(0, 400_000_000, 1_000_000_000)
+  var rig =
+    Rig(probes, circuit, fuel, largest.settle(volume, each(-1000.0, 0.0), each(1000.0, 3.5)))
+  rig.ticks_per_pf = 39_000.0
+  reading = largest_gauge(probes, circuit, fuel).read_from(rig)
+  expect reading.excluded.is_empty()
+  expect reading.amount().low_ml <= volume <= reading.amount().high_ml
+}

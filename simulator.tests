@@ -47,3 +47,7 @@ test "a box's table is within its tolerance" (tank: BoxTank, max_slope: SlopeLim
     expect error.abs() <= F64(chart.tolerance_ml)
   }
 }
+
+test "a tank that rounds down to nothing still has a tolerance" {
+  expect BoxTank { length_mm: 1, width_mm: 1, height_mm: 1 }.survey(1).tolerance_ml > 0
+}

@@ -97,7 +97,8 @@ pub fn TankTable.survey(
   })
 
   // A sharp bend between two samples can be a third worse than either, and both sides were rounded.
-  TankTable { ..chart, tolerance_ml: worst + worst / 3 + 3 }
+  // But no two volumes can be further apart than the largest volume.
+  TankTable { ..chart, tolerance_ml: min(worst + worst / 3 + 3, max_volume_ml) }
 }
 
 // Visits surfaces in the table's order, with each step of the grid cut into this many parts.

@@ -79,3 +79,11 @@ test "the extremes are those of trying every slope" (
 
   expect chart.extremes(pitches, rolls, (_, _) => levels) == Volumes { least_ml, most_ml }
 }
+
+test "the largest tank can be surveyed on a grid that misses its shape" {
+  chart = TankTable.survey(small_grid, max_volume_ml, surface => {
+    if surface.level_um > 0 { max_volume_ml } else { 0 }
+  })
+
+  expect chart.tolerance_ml == max_volume_ml
+}
