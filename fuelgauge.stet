@@ -114,6 +114,29 @@ pub fn Gauge.new(take tank: TankTable, probes: [Probe], circuit: Circuit, fuel: 
 
 // Times the reference and then each probe, and works out how much fuel there is.
 pub fn Gauge.read(self) -> Reading uses ChargeTimer {
+  claim result.statuses.size == @probes.size
+  claim before ChargeTimer.time(channel) {
+    if channel is :probe(i) { i < @probes.size }
+  }
+
+  claim if result.outcome is :quantity(found) {
+    0 <= found.low_ml <= found.best_ml <= found.high_ml <= @tank.capacity_ml
+  }
+
+  // Every excluded probe is named with its fault, and the list has nothing else.
+  claim result.excluded.size == result.statuses.count(status => status is :excluded(_))
+  claim every i, status in result.statuses {
+    if status is :excluded(fault) {
+      any named in result.excluded { named.name == @probes[i].name and named.fault == fault }
+    }
+  }
+
+  // It takes three probes that aren't named, and three are never called too few.
+  claim if result.outcome is :quantity(_) { @probes.size - result.excluded.size >= 3 }
+  claim if result.outcome is :no_reading(:too_few_probes) {
+    @probes.size - result.excluded.size < 3
+  }
+
   var statuses = List.filled(@probes.size, Status.excluded(:no_reference))
   var outcome = Outcome.no_reading(:no_reference)
   if ChargeTimer.time(:reference) is some(reference) and reference > @circuit.error_ticks() {
@@ -131,6 +154,9 @@ pub fn Gauge.read(self) -> Reading uses ChargeTimer {
 // this excludes every probe that could be the cause, and tries the rest.
 fn Gauge.cross_check(self, edit statuses: [Status]) -> Outcome {
   require statuses.size == @probes.size
+  claim if result is :quantity(found) { found.high_ml <= @tank.capacity_ml }
+  claim (result is :no_reading(:too_few_probes))
+    == (statuses.size - statuses.count(status => status is :excluded(_)) < min_probes)
 
   var verdict = @solve(statuses)
   if verdict is :disagree(suspects) {
@@ -160,6 +186,12 @@ fn Gauge.solve(self, statuses: [Status]) -> Verdict {
 
 fn exclusions(probes: [Probe], statuses: [Status]) -> List<Exclusion> {
   require statuses.size == probes.size
+  claim result.size == statuses.count(status => status is :excluded(_))
+  claim every i, status in statuses {
+    if status is :excluded(fault) {
+      any named in result { named.name == probes[i].name and named.fault == fault }
+    }
+  }
 
   var found = List<Exclusion>()
   for i, status in statuses {
