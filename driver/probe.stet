@@ -2,6 +2,9 @@
 //
 // A probe and the reference capacitor charge through the same resistor to the same threshold, so
 // their times are in the ratio of their capacitances, whatever the resistor and the clock are.
+
+part probe_proofs
+
 import ./geometry { Height, Length, Level, Position, Span, max_height_um }
 
 pub type Femtofarads = Int where 0 <= it <= 10_000_000

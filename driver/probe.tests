@@ -33,8 +33,8 @@ test status_at {
 }
 
 test "a faster clock or a larger resistor doesn't move the depth" {
-  scale = each(u32(1), 7, 20_000)
-  expect sense(tube, exact, circuit, 170_000 * scale, 200_000 * scale) is :wet(110_000, _)
+  factor = each(u32(1), 7, 20_000)
+  expect sense(tube, exact, circuit, 170_000 * factor, 200_000 * factor) is :wet(110_000, _)
 }
 
 test "the same timing is less fuel if the fuel's permittivity is higher" {
