@@ -123,6 +123,11 @@ pub fn Gauge.read(self) -> Reading uses ChargeTimer {
     0 <= found.low_ml <= found.best_ml <= found.high_ml <= @tank.capacity_ml
   }
 
+  // Dry and covered probes alone never make a surface.
+  claim if result.outcome is :quantity(found) {
+    (found.surface is not none) == result.statuses.any(status => status is :wet(_, _))
+  }
+
   // Every excluded probe is named with its fault, and the list has nothing else.
   claim result.excluded.size == result.statuses.count(status => status is :excluded(_))
   claim every i, status in result.statuses {

@@ -9,7 +9,7 @@ const pull_mm2 = 10.0
 
 // Sums over the wet probes, of positions in millimeters and heights (z) in micrometers.
 data Sums {
-  count: F64 = 0.0,
+  count: Int = 0,
   x: F64 = 0.0,
   y: F64 = 0.0,
   z: F64 = 0.0,
@@ -21,7 +21,7 @@ data Sums {
 }
 
 fn Sums.add(edit self, x: F64, y: F64, z: F64) {
-  @count += 1.0
+  @count += 1
   (@x, @y, @z) = (@x + x, @y + y, @z + z)
   (@xx, @xy, @yy) = (@xx + x * x, @xy + x * y, @yy + y * y)
   (@xz, @yz) = (@xz + x * z, @yz + y * z)
@@ -31,6 +31,7 @@ fn Sums.add(edit self, x: F64, y: F64, z: F64) {
 // which the surface is kept inside.
 pub fn fit(probes: [Probe], statuses: [Status], allowed: Envelope) -> Surface? {
   require statuses.size == probes.size
+  claim (result is not none) == statuses.any(status => status is :wet(_, _))
 
   var sums = Sums {}
   for i, status in statuses {
@@ -39,10 +40,11 @@ pub fn fit(probes: [Probe], statuses: [Status], allowed: Envelope) -> Surface? {
     }
   }
 
-  if sums.count == 0.0 { return none }
+  if sums.count == 0 { return none }
 
   // These are the normal equations, taken about the probes' centroid.
-  (x, y, z) = (sums.x / sums.count, sums.y / sums.count, sums.z / sums.count)
+  count = F64(sums.count)
+  (x, y, z) = (sums.x / count, sums.y / count, sums.z / count)
   xx = sums.xx - sums.x * x + pull_mm2
   xy = sums.xy - sums.x * y
   yy = sums.yy - sums.y * y + pull_mm2

@@ -32,6 +32,7 @@ pub fn estimate(
 ) -> Quantity {
   require statuses.size == probes.size
   claim result.high_ml <= tank.capacity_ml
+  claim (result.surface is not none) == statuses.any(status => status is :wet(_, _))
 
   volumes = tank.extremes(allowed.pitch, allowed.roll, (pitches, rolls) => {
     levels_at(probes, statuses, Envelope { ..allowed, pitch: pitches, roll: rolls })
