@@ -1,0 +1,65 @@
+// A day's flying for one wing tank, as its gauge sees it.
+import ../fuelgauge { ChargeTimer, Circuit, Gauge, Position, Probe, avgas, jet_a1 }
+import ../simulator { BoxTank, Rig, slope_of }
+
+fn tube(name: Str, x_mm: Position, y_mm: Position) -> Probe {
+  Probe { name, x_mm, y_mm, bottom_mm: 5, length_mm: 190, dry_ff: 100_000, stray_ff: 20_000 }
+}
+
+fn show(event: Str, gauge: Gauge, edit rig: Rig) {
+  reading = with ChargeTimer = edit rig { gauge.read() }
+  shown = match reading.outcome {
+    :quantity(fuel) => "{fuel}"
+    :no_reading(reason) => "no reading: {reason.description}"
+  }
+
+  Console.print("{event.pad_end(34)}{shown}")
+  for probe in reading.excluded { Console.print("  {probe.name}: {probe.fault.description}") }
+}
+
+fn main() {
+  tank = BoxTank { length_mm: 1200, width_mm: 600, height_mm: 200 }
+  circuit = Circuit { reference_ff: 200_000, jitter_ticks: 4 }
+
+  // No three are in a line, which helps the others to single out a fouled one.
+  probes = [
+    tube("aft left", -500, -220),
+    tube("aft right", -420, 240),
+    tube("middle left", -90, -160),
+    tube("middle right", 130, 110),
+    tube("front left", 440, -240),
+    tube("front right", 510, 200),
+  ]
+
+  // The table covers slopes of up to 160 mm in a meter, which is about 9 degrees.
+  var gauge = Gauge(tank.survey(160), probes, circuit, avgas)
+  var rig = Rig(probes, circuit, avgas, tank.settle(144_000))
+  show("Full, with 144 L of avgas", gauge, edit rig)
+
+  rig.surface = tank.settle(60_000)
+  show("60 L in level flight", gauge, edit rig)
+
+  (pitch, roll) = (slope_of(-8.0), slope_of(3.0))
+  rig.surface = tank.settle(60_000, pitch, roll)
+  show("60 L on a sloping strip", gauge, edit rig)
+
+  rig.conditions[1] = :water(0.4)
+  show("A drop of water in one probe", gauge, edit rig)
+
+  rig.conditions[0] = :water(12.0)
+  rig.conditions[1] = :water(4.0)
+  rig.conditions[2] = :shorted
+  rig.conditions[3] = :broken_lead
+  show("More water, and chewed wires", gauge, edit rig)
+
+  for i in 0..probes.size { rig.conditions[i] = :sound }
+  rig.surface = tank.settle(0, pitch, roll)
+  show("Drained and mended", gauge, edit rig)
+
+  rig.surface = tank.settle(40_000, pitch, roll)
+  rig.permittivity = 2.12
+  show("40 L of Jet A-1, read as avgas", gauge, edit rig)
+
+  gauge.fuel = jet_a1
+  show("40 L of Jet A-1, read as Jet A-1", gauge, edit rig)
+}

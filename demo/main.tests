@@ -1,0 +1,22 @@
+import system { FakeLog, FakeStdout }
+
+test "the demo's day" {
+  var stdout = FakeStdout.new()
+  code = with Console = edit stdout, Log = FakeLog.new() { main() }
+  expect code == 0
+  expect stdout.out.utf8_lossy().trim_end() == """
+    Full, with 144 L of avgas         137.0 L (130.0 to 144.0)
+    60 L in level flight              60.0 L (55.7 to 64.5)
+    60 L on a sloping strip           60.2 L (55.8 to 64.8)
+    A drop of water in one probe      60.2 L (55.8 to 64.8)
+      aft right: fouled by water
+    More water, and chewed wires      no reading: too few good probes
+      aft left: fouled by water
+      aft right: fouled by water
+      middle left: never charged
+      middle right: reads less than a dry tube
+    Drained and mended                0.0 L (0.0 to 10.2)
+    40 L of Jet A-1, read as avgas    47.7 L (43.0 to 50.0)
+    40 L of Jet A-1, read as Jet A-1  40.4 L (36.7 to 44.1)
+    """
+}
