@@ -80,9 +80,7 @@ proof fn capacitance_is_bracketed(
     circuit.reference_ff * max(ticks - error, 0),
     unit,
   )
-  cancel(measured.low * unit, scaled, reference + error)
   mul_monotonic(circuit.reference_ff * (ticks + error), measured.high * (reference - error), unit)
-  cancel(scaled, measured.high * unit, reference - error)
 }
 
 proof fn classify_is_true(
@@ -99,14 +97,12 @@ proof fn classify_is_true(
 
   wet_um = min(max(height - probe.bottom_mm * 1000, 0), probe.length_mm * 1000)
   cancel(measured.low, measured.high, scale(probe))
-  mul_monotonic(permittivity, fuel.highest, probe.dry_ff * wet_um)
   gain_is_at_most(
     probe,
     measured.low - probe.stray_ff - probe.dry_ff,
     probe.dry_ff * (fuel.highest - 1000),
     wet_um,
   )
-  mul_monotonic(fuel.lowest, permittivity, probe.dry_ff * wet_um)
   gain_is_at_least(
     probe,
     measured.high - probe.stray_ff - probe.dry_ff,
@@ -122,18 +118,12 @@ proof fn gain_is_at_most(probe: Probe, gain: Int, full: Int, wet_um: Int) {
   claim if gain > 0 {
     wet_um > 0 and gain * probe.length_mm * 1_000_000 / full <= wet_um
   }
-
-  mul_monotonic(wet_um, probe.length_mm * 1000, full)
-  cancel(gain * 1000, full, probe.length_mm * 1000)
 }
 
 proof fn gain_is_at_least(probe: Probe, gain: Int, full: Int, wet_um: Int) {
   require full > 0, 0 <= wet_um <= probe.length_mm * 1000, gain * scale(probe) >= full * wet_um
   claim gain >= 0 and gain * probe.length_mm * 1_000_000 / full >= wet_um
   claim if wet_um == probe.length_mm * 1000 { gain >= full / 1000 }
-
-  cancel(0, gain, scale(probe))
-  if wet_um == probe.length_mm * 1000 { cancel(full, gain * 1000, wet_um) }
 }
 
 proof fn cancel(a: Int, b: Int, factor: Int) {
