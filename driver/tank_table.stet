@@ -81,36 +81,63 @@ pub fn TankTable.new(
 }
 
 // Makes a table from a function that gives the real volume under a surface. The tolerance is an
-// estimate, from trying the table on a grid four times as fine.
+// estimate, from trying the table on a grid that's at least four times as fine.
 pub fn TankTable.survey(
   grid: Grid,
   capacity_ml: Milliliters,
   volume_under: fn(Surface) -> Milliliters,
 ) -> TankTable fails BadTable {
   var volumes = List<Milliliters>()
-  grid.each_surface(1, surface => volumes.push(volume_under(surface)))
+  grid.each_surface(1, 1, surface => volumes.push(volume_under(surface)))
   chart = TankTable(grid, capacity_ml, 0, volumes)
 
+  // Two bends between two samples could hide each other, as a floor and a roof do above a deep
+  // sump. So the table gains at most a 32nd of the tank from one sampled level to the next.
+  level_parts = (32 * chart.largest_step_ml(grid.levels_um, 1)).ceil_div(max(capacity_ml, 1))
   var worst: Milliliters = 0
-  grid.each_surface(4, surface => {
+  grid.each_surface(4, max(level_parts, 4), surface => {
     worst = max(worst, (chart.volume_ml(surface) - volume_under(surface)).abs())
   })
 
+  unsampled = chart.unsampled_ml(grid.rolls, grid.levels_um.count)
+    + chart.unsampled_ml(grid.pitches, grid.levels_um.count * grid.rolls.count)
+
   // A sharp bend between two samples can be a third worse than either, and both sides were rounded.
   // But no two volumes can be further apart than the largest volume.
-  TankTable { ..chart, tolerance_ml: min(worst + worst / 3 + 3, max_volume_ml) }
+  TankTable { ..chart, tolerance_ml: min(worst + worst / 3 + 3 + unsampled, max_volume_ml) }
+}
+
+// The most that the volume changes in one step of an axis, whose entries are `stride` apart.
+fn TankTable.largest_step_ml(self, axis: Axis, stride: Size) -> Milliliters {
+  require stride > 0
+
+  var largest: Milliliters = 0
+  for at in stride..@volumes.size {
+    if at / stride % axis.count == 0 { continue }
+    largest = max(largest, (@volumes[at] - @volumes[at - stride]).abs())
+  }
+
+  largest
+}
+
+// Only whole slopes can be sampled, so the samples may miss a step's quarters, or all of its
+// inside. Then this allows for what a millimeter per meter can change.
+fn TankTable.unsampled_ml(self, slopes: Axis, stride: Size) -> Milliliters {
+  require stride > 0
+
+  if slopes.step % 4 == 0 { 0 } else { @largest_step_ml(slopes, stride).ceil_div(slopes.step) }
 }
 
 // Visits surfaces in the table's order, with each step of the grid cut into this many parts.
-fn Grid.each_surface(self, parts: Int, visit: fn(Surface)) {
-  require 1 <= parts <= 4
+fn Grid.each_surface(self, slope_parts: Int, level_parts: Int, visit: fn(Surface)) {
+  require 1 <= slope_parts <= 4, 1 <= level_parts <= 32
 
-  for i in 0..=(@pitches.count - 1) * parts {
-    pitch = @pitches.first + i * @pitches.step / parts
-    for j in 0..=(@rolls.count - 1) * parts {
-      roll = @rolls.first + j * @rolls.step / parts
-      for k in 0..=(@levels_um.count - 1) * parts {
-        level_um = @levels_um.first + k * @levels_um.step / parts
+  for i in 0..=(@pitches.count - 1) * slope_parts {
+    pitch = @pitches.first + i * @pitches.step / slope_parts
+    for j in 0..=(@rolls.count - 1) * slope_parts {
+      roll = @rolls.first + j * @rolls.step / slope_parts
+      for k in 0..=(@levels_um.count - 1) * level_parts {
+        level_um = @levels_um.first + k * @levels_um.step / level_parts
         visit(Surface { level_um, pitch, roll })
       }
     }
