@@ -121,6 +121,7 @@ pub fn Gauge.read(self) -> Reading uses ChargeTimer {
 
   claim if result.outcome is :quantity(found) {
     0 <= found.low_ml <= found.best_ml <= found.high_ml <= @tank.capacity_ml
+      and found.capacity_ml == @tank.capacity_ml
   }
 
   // Dry and covered probes alone never make a surface.
@@ -159,7 +160,7 @@ pub fn Gauge.read(self) -> Reading uses ChargeTimer {
 // this excludes every probe that could be the cause, and tries the rest.
 fn Gauge.cross_check(self, edit statuses: [Status]) -> Outcome {
   require statuses.size == @probes.size
-  claim if result is :quantity(found) { found.high_ml <= @tank.capacity_ml }
+  claim if result is :quantity(found) { found.capacity_ml == @tank.capacity_ml }
   claim (result is :no_reading(:too_few_probes))
     == (statuses.size - statuses.count(status => status is :excluded(_)) < min_probes)
 

@@ -11,18 +11,42 @@ pub type Quantity {
   pub readonly low_ml: Milliliters,
   pub readonly best_ml: Milliliters,
   pub readonly high_ml: Milliliters,
+  pub readonly capacity_ml: Milliliters,
   pub readonly surface: Surface?,
 }
-  claim @low_ml <= @best_ml <= @high_ml
+  claim @low_ml <= @best_ml <= @high_ml <= @capacity_ml
 
 pub Quantity is Shown {
-  // The bounds are rounded outward, so that they still hold.
   fn text(self) -> Text {
-    "{liters(@best_ml + 50)} L ({liters(@low_ml)} to {liters(@high_ml + 99)})"
+    spec near = @rounded()
+    claim result == "{liters(near.best_ml)} L ({liters(near.low_ml)} to {liters(near.high_ml)})"
+
+    shown = @rounded()
+    "{liters(shown.best_ml)} L ({liters(shown.low_ml)} to {liters(shown.high_ml)})"
   }
 }
 
-fn liters(ml: Int) -> Text { "{ml / 1000}.{ml / 100 % 10}" }
+// Rounds to tenths of a liter, but never past the capacity, which may not be a whole tenth.
+fn Quantity.rounded(self) -> Quantity {
+  // The bounds are rounded outward, so that they still hold.
+  claim @low_ml - 100 < result.low_ml <= @low_ml
+  claim @high_ml <= result.high_ml < @high_ml + 100
+  claim (result.best_ml - @best_ml).abs() <= 50
+  claim 0 <= result.low_ml <= result.best_ml <= result.high_ml <= @capacity_ml
+
+  Quantity {
+    ..self,
+    low_ml: @low_ml / 100 * 100,
+    best_ml: min((@best_ml + 50) / 100 * 100, @capacity_ml),
+    high_ml: min(@high_ml.round_up(100), @capacity_ml),
+  }
+}
+
+// An exact amount, with one decimal place if that's enough, and otherwise three.
+fn liters(ml: Milliliters) -> Text {
+  if ml % 100 == 0 { return "{ml / 1000}.{ml / 100 % 10}" }
+  "{ml / 1000}.{(ml % 1000).zero_pad(3)}"
+}
 
 pub fn estimate(
   tank: TankTable,
@@ -31,7 +55,7 @@ pub fn estimate(
   allowed: Envelope,
 ) -> Quantity {
   require statuses.size == probes.size
-  claim result.high_ml <= tank.capacity_ml
+  claim result.capacity_ml == tank.capacity_ml
   claim (result.surface is not none) == statuses.any(status => status is :wet(_, _))
 
   volumes = tank.extremes(allowed.pitch, allowed.roll, (pitches, rolls) => {
@@ -52,7 +76,7 @@ pub fn estimate(
     none => low_ml
   }
 
-  Quantity { low_ml, best_ml, high_ml, surface }
+  Quantity { low_ml, best_ml, high_ml, capacity_ml: tank.capacity_ml, surface }
 }
 
 // The levels that every probe allows at some slope in a part of the envelope. Where few probes are
