@@ -3,6 +3,7 @@
 ## Open questions
 - **Is a dry or covered probe a good one?** Here it is, so a full or an empty tank still gets a reading, with wider bounds. "Too few" is fewer than three, which is what a flat surface takes.
 - **Which fuels, and how well are they known?** SPEC.md gives no figures. The built-in permittivities are typical ones, and not those of a particular aircraft's manual. A caller can give its own.
+- **Should the bounds allow for water that passes for fuel?** Here they don't, so a millimeter of water in one probe can make an empty tank read 20 L, with nothing named (README.md, Water). Allowing for it would lower the lower bound of readings from sound probes too.
 
 ## Rules that always hold
 1. The gauge never shows less than empty or more than the tank holds, and its quantity is between its own bounds.

@@ -52,9 +52,18 @@ Pitch and roll are how far the fuel surface rises along the tank's x and y, in m
 A reading takes 1 to 3 µs with six probes, and under 50 µs with sixteen (bench/main.stet).
 
 ## Water
-A millimeter of water reads like 80 mm of fuel, so a few of them put a probe past full, and it's dropped. A smaller trace is found if no flat surface fits that probe and the others. Six probes, with no three in a line, can usually single it out. If several could be the cause, all of them are dropped as suspects.
+A millimeter of water reads like 80 mm of fuel. Enough of it puts a probe past full, and it's dropped whatever the others read. For the 190 mm probes above, in avgas, 2.5 mm is enough, in any number of them.
 
-A trace that leaves every probe consistent can't be told from fuel, and can lift the lower bound above the real volume. In trials on a 144 L tank with six probes, 2 mm of water was always found, and the worst that a smaller trace did was 11 L.
+A smaller trace is found only if no flat surface fits that probe and the others, and the search takes it that **just one probe has a trace**. Six probes, with no three in a line, can usually single it out. If several could be the cause, all of them are dropped as suspects.
+
+**While a fouled probe is in use, the bounds promise nothing, and the reading doesn't show it.** A trace that leaves the probes consistent can't be told from fuel. That's worst in a nearly empty tank, where the other probes are dry. With traces in two probes, the gauge may also name only one of them, blame a sound probe, or give no reading. These cases, from tests/water.tests, are on the 144 L tank. They're examples, and not limits.
+
+| Probes | Water | Real fuel | The gauge shows |
+|-|-|-|-|
+| The demo's six | 1.35 mm in one | 4 L | 22.1 L (19.8 to 24.1) |
+| The four above | 1 mm in one | None | 20.2 L (17.3 to 22.4) |
+| The demo's six | 1.5 mm in two | 11.4 L | 36.1 L (33.1 to 38.0), and names only one |
+| The demo's six | 0.3 mm in two | 34 L | 37.6 L (35.2 to 40.3), and names a sound probe |
 
 ## What's proved
 For any timings at all, if `Gauge.read` returns:

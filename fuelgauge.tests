@@ -219,6 +219,32 @@ test "a sound probe is never dropped in place of the fouled one" (seed: u32) {
   }
 }
 
+test "with several bad probes, only those still in use can spoil the quantity" (seed: u32) {
+  var rng = random.new(seed)
+  for trial in trials(seed) {
+    var rig = trial.rig
+    for _ in 0..2 + rng.below(3) {
+      water = Condition.water(0.05 * F64(1.1).powi(rng.below(50)))
+      rig.conditions[rng.below(rig.conditions.size)] = if rng.below(5) == 0 {
+        :broken_lead
+      } else {
+        water
+      }
+    }
+
+    reading = trial.gauge.read_from(rig)
+    for i, status in reading.statuses {
+      if status is :excluded(_) { rig.conditions[i] = :broken_lead }
+    }
+
+    :quantity(found) = reading.outcome else continue
+    expect trial.gauge.read_from(rig).amount() == found
+    if not rig.conditions.any(condition => condition is :water(_)) {
+      expect found.low_ml <= trial.volume_ml <= found.high_ml
+    }
+  }
+}
+
 type Probes = List<Probe> where 3 <= it.size <= max_probes
 
 const largest = BoxTank { length_mm: 10_000, width_mm: 10_000, height_mm: 10_000 }

@@ -1,0 +1,65 @@
+// Where the gauge's defense against water stops. README.md quotes these figures.
+import ../fuelgauge { ChargeTimer, Circuit, Gauge, Position, Probe, Reading, avgas }
+import ../simulator { BoxTank, Plane, Rig }
+
+const tank = BoxTank { length_mm: 1200, width_mm: 600, height_mm: 200 }
+const chart = tank.survey(160)
+const circuit = Circuit { reference_ff: 200_000, jitter_ticks: 4 }
+
+fn tube(name: Str, x_mm: Position, y_mm: Position) -> Probe {
+  Probe { name, x_mm, y_mm, bottom_mm: 5, length_mm: 190, dry_ff: 100_000 }
+}
+
+const readme_probes = [
+  tube("aft", -500, 0),
+  tube("left", -50, -240),
+  tube("right", 80, 240),
+  tube("front", 500, 40),
+]
+
+const demo_probes = [
+  tube("aft left", -500, -220),
+  tube("aft right", -420, 240),
+  tube("middle left", -90, -160),
+  tube("middle right", 130, 110),
+  tube("front left", 440, -240),
+  tube("front right", 510, 200),
+].map(bare => Probe { ..bare, stray_ff: 20_000 })
+
+fn read(probes: [Probe], surface: Plane, water_mm: [F64], seed: Int = 0) -> Reading {
+  var rig = Rig(probes, circuit, avgas, surface, seed)
+  for i, depth in water_mm { rig.conditions[i] = :water(depth) }
+  with ChargeTimer = take rig { Gauge(chart, probes, circuit, avgas).read() }
+}
+
+type Volume = Int where 0 <= it <= 144_000
+type Tilt = Int where -160 <= it <= 160
+
+test "2.5 mm is found in any number of probes" (volume: Volume, pitch: Tilt, roll: Tilt) {
+  surface = tank.settle(volume, F64(pitch), F64(roll))
+  for set in 0..64 {
+    water_mm = List.filled_by(6, i => 2.5 * F64((set >> i) & 1))
+    for i, status in read(demo_probes, surface, water_mm, set).statuses {
+      expect (status is :excluded(:water)) == (water_mm[i] > 0.0)
+    }
+  }
+}
+
+test "a trace in one of six probes can lift the lower bound 16 L above the fuel" {
+  reading = read(demo_probes, tank.settle(4000, -130.0, -140.0), [0.0, 1.35])
+  expect "{reading}" == "22.1 L (19.8 to 24.1)"
+}
+
+test "a trace in one of four probes can make an empty tank read 20 L" {
+  expect "{read(readme_probes, tank.settle(0, 12.0, -19.0), [1.0])}" == "20.2 L (17.3 to 22.4)"
+}
+
+test "naming one fouled probe doesn't clear the others" {
+  reading = read(demo_probes, tank.settle(11_400, 149.0, -149.0), [0.0, 0.0, 0.0, 1.5, 0.0, 1.5])
+  expect "{reading}" == "36.1 L (33.1 to 38.0); middle right: fouled by water"
+}
+
+test "traces in two probes can get a sound one blamed" {
+  reading = read(demo_probes, tank.settle(34_000, -80.0, -140.0), [0.3, 0.3])
+  expect "{reading}" == "37.6 L (35.2 to 40.3); front left: fouled by water"
+}
