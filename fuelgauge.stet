@@ -6,6 +6,10 @@
 
 pub module
 
+// Every range check in the driver has to be proved. `must not panic` would bind a caller's timer
+// too.
+must only panic explicitly
+
 import ./driver/envelope { Layout, Verdict, max_probes }
 import ./driver/geometry
 import ./driver/probe
@@ -114,6 +118,7 @@ pub fn Gauge.new(take tank: TankTable, probes: [Probe], circuit: Circuit, fuel: 
 
 // Times the reference and then each probe, and works out how much fuel there is.
 pub fn Gauge.read(self) -> Reading uses ChargeTimer {
+  claim terminates
   claim result.statuses.size == @probes.size
   claim before ChargeTimer.time(channel) {
     if channel is :probe(i) { i < @probes.size }
@@ -143,11 +148,37 @@ pub fn Gauge.read(self) -> Reading uses ChargeTimer {
     @probes.size - result.excluded.size < 3
   }
 
+  @interpret(@measure())
+}
+
+// What the timer gave for each channel. The probes aren't timed if the reference is of no use.
+data Timings { reference: u32?, probes: [u32?; max_probes] }
+
+fn Gauge.measure(self) -> Timings uses ChargeTimer {
+  var timings = Timings { reference: ChargeTimer.time(:reference), probes: [none; max_probes] }
+  if @usable_reference(timings) is not none {
+    for i in 0..@probes.size { timings.probes[i] = ChargeTimer.time(:probe(i)) }
+  }
+
+  timings
+}
+
+// A count that's no more than its own error may be no time at all, and can't be divided by.
+fn Gauge.usable_reference(self, timings: Timings) -> u32? {
+  if timings.reference is some(ticks) and ticks > @circuit.error_ticks() { ticks } else { none }
+}
+
+fn Gauge.interpret(self, timings: Timings) -> Reading {
+  claim never panics
+  claim if result.outcome is :quantity(found) {
+    (found.surface is not none) == result.statuses.any(status => status is :wet(_, _))
+  }
+
   var statuses = List.filled(@probes.size, Status.excluded(:no_reference))
   var outcome = Outcome.no_reading(:no_reference)
-  if ChargeTimer.time(:reference) is some(reference) and reference > @circuit.error_ticks() {
+  if @usable_reference(timings) is some(reference) {
     for i, tube in @probes {
-      statuses[i] = probe.sense(tube, @fuel, @circuit, ChargeTimer.time(:probe(i)), reference)
+      statuses[i] = probe.sense(tube, @fuel, @circuit, timings.probes[i], reference)
     }
 
     outcome = @cross_check(edit statuses)
@@ -161,6 +192,10 @@ pub fn Gauge.read(self) -> Reading uses ChargeTimer {
 fn Gauge.cross_check(self, edit statuses: [Status]) -> Outcome {
   require statuses.size == @probes.size
   claim if result is :quantity(found) { found.capacity_ml == @tank.capacity_ml }
+  claim if result is :quantity(found) {
+    (found.surface is not none) == statuses.any(status => status is :wet(_, _))
+  }
+
   claim (result is :no_reading(:too_few_probes))
     == (statuses.size - statuses.count(status => status is :excluded(_)) < min_probes)
 
@@ -178,10 +213,12 @@ fn Gauge.cross_check(self, edit statuses: [Status]) -> Outcome {
     return :no_reading(:too_few_probes)
   }
 
-  match verdict {
-    :agree(allowed) => :quantity(quantity.estimate(@tank, @probes, statuses, allowed))
-    :disagree(_) => :no_reading(:probes_disagree)
+  if verdict is :agree(allowed)
+      and quantity.estimate(@tank, @probes, statuses, allowed) is some(found) {
+    return :quantity(found)
   }
+
+  :no_reading(:probes_disagree)
 }
 
 fn Gauge.solve(self, statuses: [Status]) -> Verdict {

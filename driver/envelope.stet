@@ -5,7 +5,7 @@
 // only on where the probes stand, so they're listed once. Putting spans into one tests its four
 // facts against each other, and bounds each by the other three. By the duality of linear programs,
 // the best of those bounds is exact, so a reading takes one pass and no search.
-import ./geometry { Span, Surface, max_level_um }
+import ./geometry { Span, Surface, all_levels, all_slopes }
 import ./probe { Probe, Status }
 
 // The equations grow as the fourth power of this. There are 3,876 for 16 probes.
@@ -20,6 +20,13 @@ type Spans = [Span; max_facts]
 
 // The smallest box around the surfaces that the probes allow.
 pub data Envelope { level_um: Span, pitch: Span, roll: Span }
+  where level_um.is_within(all_levels)
+    and pitch.is_within(all_slopes)
+    and roll.is_within(all_slopes)
+
+pub fn Envelope.is_empty(self) -> Bool {
+  @level_um.is_empty() or @pitch.is_empty() or @roll.is_empty()
+}
 
 pub fn Envelope.has(self, surface: Surface) -> Bool {
   @level_um.has(surface.level_um) and @pitch.has(surface.pitch) and @roll.has(surface.roll)
@@ -98,16 +105,18 @@ pub fn Layout.new(probes: [Probe]) -> Layout {
 
 // Tests the probes' statuses against each other, and against the slopes that the tank can have.
 pub fn Layout.solve(self, statuses: [Status], pitches: Span, rolls: Span) -> Verdict {
-  require statuses.size <= max_probes
+  require statuses.size <= max_probes, pitches.is_within(all_slopes), rolls.is_within(all_slopes)
+  claim if result is :agree(found) {
+    found.pitch.is_within(pitches) and found.roll.is_within(rolls)
+  }
 
-  levels = Span { low: -max_level_um, high: max_level_um }
   var spans: Spans = [Span.unknown(); max_facts]
-  spans[0] = levels
+  spans[0] = all_levels
   spans[1] = pitches
   spans[2] = rolls
   for i, status in statuses { spans[first_probe + i] = status.span() }
 
-  var bounds = [levels, pitches, rolls]
+  var bounds = [all_levels, pitches, rolls]
   for equation in @equations {
     sum = sum_of(equation, spans)
     if sum.low > 0 or sum.high < 0 { return :disagree(@suspects(spans)) }
@@ -158,6 +167,9 @@ fn sum_of(equation: Equation, spans: Spans) -> Range {
 // Narrows a fact's bounds to the values that the rest of its equation could cancel. It rounds
 // outward, and divides only if that helps, which it seldom does.
 fn narrowed(bounds: Span, term: Term, sum: Range, spans: Spans) -> Span {
+  require sum.low <= 0 <= sum.high
+  claim result.is_within(bounds)
+
   if term.weight == 0 { return bounds }
   own = term.range(spans)
   (rest_low, rest_high) = (sum.low - own.low, sum.high - own.high)

@@ -1,5 +1,5 @@
 import random
-import ./geometry { Height, Position }
+import ./geometry { Height, Position, max_level_um }
 
 const slopes = Span { low: -100, high: 100 }
 

@@ -20,7 +20,7 @@ data Sums {
   yz: F64 = 0.0,
 }
 
-fn Sums.add(edit self, x: F64, y: F64, z: F64) {
+inline fn Sums.add(edit self, x: F64, y: F64, z: F64) {
   @count += 1
   (@x, @y, @z) = (@x + x, @y + y, @z + z)
   (@xx, @xy, @yy) = (@xx + x * x, @xy + x * y, @yy + y * y)
@@ -30,7 +30,7 @@ fn Sums.add(edit self, x: F64, y: F64, z: F64) {
 // Returns none if no probe has a depth. Dry and covered probes count only through the envelope,
 // which the surface is kept inside.
 pub fn fit(probes: [Probe], statuses: [Status], allowed: Envelope) -> Surface? {
-  require statuses.size == probes.size
+  require statuses.size == probes.size, not allowed.is_empty()
   claim (result is not none) == statuses.any(status => status is :wet(_, _))
 
   var sums = Sums {}
@@ -59,4 +59,9 @@ pub fn fit(probes: [Probe], statuses: [Status], allowed: Envelope) -> Surface? {
 
 fn middle(span: Span) -> F64 { F64(span.low + span.high) / 2.0 }
 
-fn nearest(span: Span, value: F64) -> Int { value.round().to_int_clamped(span.low, span.high) }
+fn nearest(span: Span, value: F64) -> Int {
+  require not span.is_empty()
+  claim span.has(result)
+
+  value.round().to_int_clamped(span.low, span.high)
+}

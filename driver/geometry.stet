@@ -29,3 +29,10 @@ pub data Span { low: Height, high: Height }
 pub fn Span.unknown() -> Span { Span { low: -max_height_um, high: max_height_um } }
 
 pub fn Span.has(self, value: Int) -> Bool { @low <= value <= @high }
+
+internal fn Span.is_empty(self) -> Bool { @low > @high }
+
+internal fn Span.is_within(self, outer: Span) -> Bool { outer.low <= @low and @high <= outer.high }
+
+pub const all_levels: Span = Span { low: -max_level_um, high: max_level_um }
+pub const all_slopes: Span = Span { low: -1000, high: 1000 }

@@ -74,6 +74,7 @@ pub fn sense(probe: Probe, fuel: Fuel, circuit: Circuit, ticks: u32?, reference:
 
 fn capacitance(circuit: Circuit, ticks: u32, reference: u32) -> Capacitance {
   require reference > circuit.error_ticks()
+  claim result.low <= result.high
 
   error = circuit.error_ticks()
   Capacitance {
@@ -83,6 +84,9 @@ fn capacitance(circuit: Circuit, ticks: u32, reference: u32) -> Capacitance {
 }
 
 fn classify(probe: Probe, fuel: Fuel, measured: Capacitance) -> Status {
+  require measured.low <= measured.high
+  claim never panics
+
   least_gain = measured.low - probe.stray_ff - probe.dry_ff
   most_gain = measured.high - probe.stray_ff - probe.dry_ff
   if most_gain < 0 { return :excluded(:open_circuit) }
@@ -100,6 +104,7 @@ fn classify(probe: Probe, fuel: Fuel, measured: Capacitance) -> Status {
 
   low = height_at(probe, least_gain, fuel.highest)
   high = height_at(probe, most_gain, fuel.lowest) + 1
+  prove probe.dry_ff * (fuel.lowest - 1000) <= probe.dry_ff * (fuel.typical() - 1000)
   :wet(height_at(probe, (least_gain + most_gain) / 2, fuel.typical()), Span { low, high })
 }
 

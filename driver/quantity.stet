@@ -48,19 +48,25 @@ fn liters(ml: Milliliters) -> Text {
   "{ml / 1000}.{(ml % 1000).zero_pad(3)}"
 }
 
+// Returns none if it turns out that no surface in the envelope fits every probe.
 pub fn estimate(
   tank: TankTable,
   probes: [Probe],
   statuses: [Status],
   allowed: Envelope,
-) -> Quantity {
+) -> Quantity? {
   require statuses.size == probes.size
-  claim result.capacity_ml == tank.capacity_ml
-  claim (result.surface is not none) == statuses.any(status => status is :wet(_, _))
+  require allowed.pitch.is_within(tank.grid.pitches.span())
+  require allowed.roll.is_within(tank.grid.rolls.span())
+  claim if result is some(found) { found.capacity_ml == tank.capacity_ml }
+  claim if result is some(found) {
+    (found.surface is not none) == statuses.any(status => status is :wet(_, _))
+  }
 
-  volumes = tank.extremes(allowed.pitch, allowed.roll, (pitches, rolls) => {
-    levels_at(probes, statuses, Envelope { ..allowed, pitch: pitches, roll: rolls })
-  }) else panic("the probes agree on a surface, so one of the table's cells has it")
+  if allowed.is_empty() { return none }
+  volumes = try tank.extremes(allowed.pitch, allowed.roll, (pitches, rolls) => {
+    levels_at(probes, statuses, allowed.level_um, pitches, rolls)
+  })
 
   // The table's own error widens the bounds, but not past empty or full.
   high_ml = min(volumes.most_ml + tank.tolerance_ml, tank.capacity_ml)
@@ -79,20 +85,26 @@ pub fn estimate(
   Quantity { low_ml, best_ml, high_ml, capacity_ml: tank.capacity_ml, surface }
 }
 
-// The levels that every probe allows at some slope in a part of the envelope. Where few probes are
-// wet the slopes are wide open, and this is much narrower than the envelope's own span.
-fn levels_at(probes: [Probe], statuses: [Status], part: Envelope) -> Span {
+// Those of the levels that every probe allows at one of these slopes, if there are any. Where few
+// probes are wet the envelope is wide open, and this is much narrower than its own span.
+fn levels_at(
+  probes: [Probe],
+  statuses: [Status],
+  levels: Span,
+  pitches: Span,
+  rolls: Span,
+) -> Span? {
   require statuses.size == probes.size
 
-  var low = Int(part.level_um.low), high = Int(part.level_um.high)
+  var low = Int(levels.low), high = Int(levels.high)
   for i, status in statuses {
-    (least_along, most_along) = rises(part.pitch, probes[i].x_mm)
-    (least_across, most_across) = rises(part.roll, probes[i].y_mm)
+    (least_along, most_along) = rises(pitches, probes[i].x_mm)
+    (least_across, most_across) = rises(rolls, probes[i].y_mm)
     low = max(low, status.span().low - most_along - most_across)
     high = min(high, status.span().high - least_along - least_across)
   }
 
-  Span { low, high }
+  if low <= high { Span { low, high } } else { none }
 }
 
 // The least and the most that these slopes rise over a distance.

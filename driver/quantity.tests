@@ -4,7 +4,7 @@ import ./tank_table { Axis, Grid }
 
 // This tank holds a liter for each of its 100 mm, at any slope, so a micrometer is a milliliter.
 // Its first probe is at the origin.
-fn estimate_from(statuses: [Status]) -> Quantity {
+fn even_tank() -> (TankTable, List<Probe>) {
   slopes = Axis { first: -100, step: 100, count: 3 }
   levels_um = Axis { first: 0, step: 100_000, count: 2 }
   volumes = List.filled_by(18, i => Milliliters(i % 2 * 100_000))
@@ -13,9 +13,14 @@ fn estimate_from(statuses: [Status]) -> Quantity {
     Probe { name: "", x_mm, y_mm, bottom_mm: 0, length_mm: 100, dry_ff: 100_000 }
   })
 
+  (tank, probes)
+}
+
+fn estimate_from(statuses: [Status]) -> Quantity {
+  (tank, probes) = even_tank()
   limit = Span { low: -100, high: 100 }
   :agree(allowed) = Layout(probes).solve(statuses, limit, limit) else panic("they disagree")
-  estimate(tank, probes, statuses, allowed)
+  estimate(tank, probes, statuses, allowed) else panic("no surface fits")
 }
 
 fn wet(height: Height) -> Status {
@@ -34,6 +39,13 @@ test amounts {
   [wet(9000), :dry(5000), :dry(5000)]                    => (7500, 9000, 11_500)
   [:dry(5000), :dry(5000), :dry(5000)]                   => (0, 0, 5500)
   [:covered(90_000), :covered(90_000), :covered(90_000)] => (89_500, 94_750, 100_000)
+}
+
+test "there's no quantity if the envelope has no surface that the probes allow" {
+  (tank, probes) = even_tank()
+  level = Span { low: 0, high: 0 }
+  allowed = Envelope { level_um: level, pitch: each(level, Span { low: 1, high: 0 }), roll: level }
+  expect estimate(tank, probes, [wet(50_000); 3], allowed) is none
 }
 
 test "printed bounds are rounded outward" {

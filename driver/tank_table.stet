@@ -69,6 +69,8 @@ pub fn TankTable.new(
   tolerance_ml: Milliliters,
   take volumes: List<Milliliters>,
 ) -> TankTable fails BadTable {
+  claim if succeeds { result.grid == grid }
+
   if volumes.size != grid.size() { fail :wrong_size(grid.size()) }
   for at, volume in volumes {
     level = at % grid.levels_um.count
@@ -95,7 +97,7 @@ pub fn TankTable.survey(
   // sump. So the table gains at most a 32nd of the tank from one sampled level to the next.
   level_parts = (32 * chart.largest_step_ml(grid.levels_um, 1)).ceil_div(max(capacity_ml, 1))
   var worst: Milliliters = 0
-  grid.each_surface(4, max(level_parts, 4), surface => {
+  grid.each_surface(4, level_parts.clamp(4, 32), surface => {
     worst = max(worst, (chart.volume_ml(surface) - volume_under(surface)).abs())
   })
 
@@ -129,7 +131,7 @@ fn TankTable.unsampled_ml(self, slopes: Axis, stride: Size) -> Milliliters {
 }
 
 // Visits surfaces in the table's order, with each step of the grid cut into this many parts.
-fn Grid.each_surface(self, slope_parts: Int, level_parts: Int, visit: fn(Surface)) {
+inline fn Grid.each_surface(self, slope_parts: Int, level_parts: Int, visit: fn(Surface)) {
   require 1 <= slope_parts <= 4, 1 <= level_parts <= 32
 
   for i in 0..=(@pitches.count - 1) * slope_parts {
@@ -163,21 +165,21 @@ internal data Volumes { least_ml: Milliliters, most_ml: Milliliters } where leas
 // The least and the most that the table gives over a range of slopes. It takes the slopes one cell
 // of the grid at a time, and asks levels_at which levels go with those pitches and rolls. It
 // returns none if no level goes with any.
-internal fn TankTable.extremes(
+internal inline fn TankTable.extremes(
   self,
   pitches: Span,
   rolls: Span,
-  levels_at: fn(Span, Span) -> Span,
+  levels_at: fn(Span, Span) -> Span?,
 ) -> Volumes? {
   require @grid.covers(pitches.low, rolls.low), @grid.covers(pitches.high, rolls.high)
+  require not pitches.is_empty(), not rolls.is_empty()
 
   var least: Milliliters = max_volume_ml, most: Milliliters = 0
   for i in @grid.pitches.cell_of(pitches.low)..=@grid.pitches.cell_of(pitches.high) {
     some_pitches = @grid.pitches.part_of(pitches, i)
     for j in @grid.rolls.cell_of(rolls.low)..=@grid.rolls.cell_of(rolls.high) {
       some_rolls = @grid.rolls.part_of(rolls, j)
-      levels = levels_at(some_pitches, some_rolls)
-      if levels.low > levels.high { continue }
+      levels = levels_at(some_pitches, some_rolls) else continue
 
       // Volume never falls as the level rises, and within a cell it's linear in each slope. So the
       // extremes are at the ends of all three.
@@ -207,7 +209,7 @@ fn Axis.cell_of(self, value: Int) -> Size {
 }
 
 fn Axis.part_of(self, span: Span, cell: Size) -> Span {
-  require cell < @count - 1
+  require cell < @count - 1, @last() <= max_level_um
 
   Span { low: max(span.low, @point(cell)), high: min(span.high, @point(cell + 1)) }
 }
@@ -228,7 +230,7 @@ fn TankTable.corners(self, cell: Cell, level_um: Int) -> [Milliliters; 4] {
   for corner in 0..4 {
     run = (cell.pitch + corner / 2) * @grid.rolls.count + cell.roll + corner % 2
     at = run * levels.count + level
-    corners[corner] = (@volumes[at] * (step_um - past_um) + @volumes[at + 1] * past_um) / step_um
+    corners[corner] = mix(@volumes[at], @volumes[at + 1], past_um, step_um) / step_um
   }
 
   corners
@@ -237,8 +239,21 @@ fn TankTable.corners(self, cell: Cell, level_um: Int) -> [Milliliters; 4] {
 // Interpolates between a cell's corners, at slopes that are this far past its lowest ones.
 fn Grid.blend(self, corners: [Milliliters; 4], pitch_past: Int, roll_past: Int) -> Milliliters {
   require 0 <= pitch_past <= @pitches.step, 0 <= roll_past <= @rolls.step
+  claim never panics
 
-  near = corners[0] * (@rolls.step - roll_past) + corners[1] * roll_past
-  far = corners[2] * (@rolls.step - roll_past) + corners[3] * roll_past
-  (near * (@pitches.step - pitch_past) + far * pitch_past) / (@pitches.step * @rolls.step)
+  prove @pitches.step <= 2000 and @rolls.step <= 2000
+  near = mix(corners[0], corners[1], roll_past, @rolls.step)
+  far = mix(corners[2], corners[3], roll_past, @rolls.step)
+  prove max(near, far) <= max_volume_ml * @rolls.step
+  proof mul_monotonic(max(near, far), max_volume_ml * @rolls.step, @pitches.step)
+  mix(near, far, pitch_past, @pitches.step) / (@pitches.step * @rolls.step)
+}
+
+// The value that's `past` of a step from a to b, multiplied by the step.
+fn mix(a: Size, b: Size, past: Int, step: AxisStep) -> Int {
+  require 0 <= past <= step, max(a, b) * step <= 1 << 62
+  claim result == a * (step - past) + b * past
+  claim min(a, b) * step <= result <= max(a, b) * step
+
+  a * (step - past) + b * past
 }
