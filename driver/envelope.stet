@@ -5,8 +5,11 @@
 // only on where the probes stand, so they're listed once. Putting spans into one tests its four
 // facts against each other, and bounds each by the other three. By the duality of linear programs,
 // the best of those bounds is exact, so a reading takes one pass and no search.
-import ./geometry { Span, Surface, all_levels, all_slopes }
-import ./probe { Probe, Status }
+
+part envelope_proofs
+
+import ./geometry { ExactSurface, Span, Surface, all_levels, all_slopes }
+import ./probe { Probe, Status, all_allow, no_probe }
 
 // The equations grow as the fourth power of this. There are 3,876 for 16 probes.
 pub const max_probes = 16
@@ -32,6 +35,12 @@ pub fn Envelope.has(self, surface: Surface) -> Bool {
   @level_um.has(surface.level_um) and @pitch.has(surface.pitch) and @roll.has(surface.roll)
 }
 
+pub spec fn Envelope.holds(self, surface: ExactSurface) -> Bool {
+  @level_um.holds(surface.level_um, surface.unit)
+    and @pitch.holds(surface.pitch, surface.unit)
+    and @roll.holds(surface.roll, surface.unit)
+}
+
 // The probes that could each explain a disagreement alone, by reading too high.
 pub type Suspects { facts: u32 }
 
@@ -52,7 +61,10 @@ data Term { fact: Fact, weight: Weight }
 // For every flat surface, these weighted facts add up to zero.
 type Equation = [Term; 4]
 
-pub type Layout { equations: List<Equation> }
+pub type Layout { equations: List<Equation>, pub readonly probes: ProofOnly<List<Probe>> }
+  claim every equation in @equations {
+    every surface: ExactSurface { is_balanced(equation, @probes, surface) }
+  }
 
 // How much a fact changes with the level, the pitch and the roll.
 data Row { level: Int, pitch: Int, roll: Int }
@@ -77,19 +89,32 @@ fn determinant(a: Row, b: Row, c: Row) -> Weight {
 // The weights come from Cramer's rule.
 fn equation_of(facts: [Fact; 4], probes: [Probe]) -> Equation {
   require every fact in facts { fact < first_probe + probes.size }
+  require probes.size <= max_probes
+  claim every surface: ExactSurface { is_balanced(result, probes, surface) }
 
   (a, b) = (row_of(facts[0], probes), row_of(facts[1], probes))
   (c, d) = (row_of(facts[2], probes), row_of(facts[3], probes))
-  [
+  equation = [
     Term { fact: facts[0], weight: determinant(b, c, d) },
     Term { fact: facts[1], weight: -determinant(a, c, d) },
     Term { fact: facts[2], weight: determinant(a, b, d) },
     Term { fact: facts[3], weight: -determinant(a, b, c) },
   ]
+
+  prove every surface: ExactSurface { is_balanced(equation, probes, surface) } by {
+    cramers_rule(a, b, c, d, surface)
+    row_gives_value(facts[0], probes, surface)
+    row_gives_value(facts[1], probes, surface)
+    row_gives_value(facts[2], probes, surface)
+    row_gives_value(facts[3], probes, surface)
+  }
+
+  equation
 }
 
 pub fn Layout.new(probes: [Probe]) -> Layout {
   require probes.size <= max_probes
+  claim result.probes == probes
 
   var equations = List<Equation>()
   for d in 0..first_probe + probes.size {
@@ -100,7 +125,7 @@ pub fn Layout.new(probes: [Probe]) -> Layout {
     }
   }
 
-  Layout { equations }
+  Layout { equations, probes: proof_only(probes) }
 }
 
 // Tests the probes' statuses against each other, and against the slopes that the tank can have.
@@ -110,18 +135,58 @@ pub fn Layout.solve(self, statuses: [Status], pitches: Span, rolls: Span) -> Ver
     found.pitch.is_within(pitches) and found.roll.is_within(rolls)
   }
 
-  var spans: Spans = [Span.unknown(); max_facts]
-  spans[0] = all_levels
-  spans[1] = pitches
-  spans[2] = rolls
-  for i, status in statuses { spans[first_probe + i] = status.span() }
+  // No surface that the probes allow is lost.
+  claim every surface: ExactSurface {
+    if surface.is_within(pitches, rolls) and all_allow(@probes, statuses, surface, no_probe) {
+      result is :agree(found) and found.holds(surface)
+    }
+  }
+
+  // If the only trouble is one probe that reads too high, it's one of the suspects.
+  claim every surface: ExactSurface {
+    every fouled in 0..statuses.size {
+      if surface.is_within(pitches, rolls) and all_allow(@probes, statuses, surface, fouled) {
+        if result is :disagree(suspects) { suspects.has(fouled) }
+      }
+    }
+  }
+
+  spans = spans_of(statuses, pitches, rolls)
+  prove every surface: ExactSurface {
+    if surface.is_within(pitches, rolls) and all_allow(@probes, statuses, surface, no_probe) {
+      fits(spans, @probes, surface, no_probe)
+    }
+  } by {
+    spans_fit(statuses, pitches, rolls, @probes, surface, no_probe)
+  }
+
+  prove every surface: ExactSurface {
+    every fouled in 0..statuses.size {
+      if surface.is_within(pitches, rolls) and all_allow(@probes, statuses, surface, fouled) {
+        fits(spans, @probes, surface, first_probe + fouled)
+      }
+    }
+  } by {
+    spans_fit(statuses, pitches, rolls, @probes, surface, fouled)
+  }
 
   var bounds = [all_levels, pitches, rolls]
   for equation in @equations {
+    invariant keeps_surfaces(bounds, spans, @probes)
+
     sum = sum_of(equation, spans)
+    prove every surface: ExactSurface {
+      if fits(spans, @probes, surface, no_probe) { sum.low <= 0 <= sum.high }
+    } by {
+      failure_points_at_raised(equation, spans, @probes, surface, no_probe)
+    }
+
     if sum.low > 0 or sum.high < 0 { return :disagree(@suspects(spans)) }
-    for term in equation {
+    for at, term in equation {
+      invariant keeps_surfaces(bounds, spans, @probes)
+
       if term.fact < first_probe {
+        proof narrowing_keeps_surfaces(bounds, equation, at, spans, @probes)
         bounds[term.fact] = narrowed(bounds[term.fact], term, sum, spans)
       }
     }
@@ -130,23 +195,65 @@ pub fn Layout.solve(self, statuses: [Status], pitches: Span, rolls: Span) -> Ver
   :agree(Envelope { level_um: bounds[0], pitch: bounds[1], roll: bounds[2] })
 }
 
+fn spans_of(statuses: [Status], pitches: Span, rolls: Span) -> Spans {
+  require statuses.size <= max_probes
+  claim result[0] == all_levels and result[1] == pitches and result[2] == rolls
+  claim every fact in first_probe..max_facts {
+    result[fact]
+      == if fact < first_probe + statuses.size {
+        statuses[fact - first_probe].span()
+      } else {
+        Span.unknown()
+      }
+  }
+
+  var spans: Spans = [Span.unknown(); max_facts]
+  spans[0] = all_levels
+  spans[1] = pitches
+  spans[2] = rolls
+  for i, status in statuses { spans[first_probe + i] = status.span() }
+  spans
+}
+
 // Water only ever raises a reading. So a fouled probe is one whose lowering would help every
 // equation that fails.
 fn Layout.suspects(self, spans: Spans) -> Suspects {
+  claim has_raised(result.facts, spans, @probes)
+
   var facts = ~u32(0)
   for equation in @equations {
+    invariant has_raised(facts, spans, @probes)
+
     sum = sum_of(equation, spans)
     if sum.low <= 0 <= sum.high { continue }
 
-    var would_help = u32(0)
-    for term in equation {
-      if term.weight.sign() == sum.low.sign() { would_help |= u32(1) << term.fact }
+    would_help = facts_with_sign(equation, sum.low.sign())
+    prove every surface: ExactSurface {
+      every raised: Fact {
+        if fits(spans, @probes, surface, raised) { has_bit(facts & would_help, raised) }
+      }
+    } by {
+      failure_points_at_raised(equation, spans, @probes, surface, raised)
+      prove has_bit(would_help, raised) and has_bit(facts, raised)
     }
 
     facts &= would_help
   }
 
   Suspects { facts }
+}
+
+fn facts_with_sign(equation: Equation, sign: Int) -> u32 {
+  claim every term in equation {
+    if term.weight.sign() == sign { has_bit(result, term.fact) }
+  }
+
+  var facts = u32(0)
+  for term in equation {
+    if term.weight.sign() == sign { facts |= u32(1) << term.fact }
+  }
+
+  facts
 }
 
 // The values that a term, or a sum of terms, may have.

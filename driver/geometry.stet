@@ -36,3 +36,21 @@ internal fn Span.is_within(self, outer: Span) -> Bool { outer.low <= @low and @h
 
 pub const all_levels: Span = Span { low: -max_level_um, high: max_level_um }
 pub const all_slopes: Span = Span { low: -1000, high: 1000 }
+
+// A real surface doesn't stop at whole numbers, so the claims are about fractions: each of these
+// three is divided by `unit`.
+pub spec data ExactSurface { level_um: Int, pitch: Int, roll: Int, unit: Int } where unit > 0
+
+pub spec fn ExactSurface.height_um(self, x_mm: Int, y_mm: Int) -> Int {
+  @level_um + @pitch * x_mm + @roll * y_mm
+}
+
+// Whether the span has the fraction value / unit.
+internal spec fn Span.holds(self, value: Int, unit: Int) -> Bool {
+  @low * unit <= value <= @high * unit
+}
+
+// Whether a surface has one of these pitches and rolls, and a level that a tank could have.
+pub spec fn ExactSurface.is_within(self, pitches: Span, rolls: Span) -> Bool {
+  all_levels.holds(@level_um, @unit) and pitches.holds(@pitch, @unit) and rolls.holds(@roll, @unit)
+}

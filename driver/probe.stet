@@ -5,7 +5,7 @@
 
 part probe_proofs
 
-import ./geometry { Height, Length, Level, Position, Span, max_height_um }
+import ./geometry { ExactSurface, Height, Length, Level, Position, Span, max_height_um }
 
 pub type Femtofarads = Int where 0 <= it <= 10_000_000
 
@@ -56,6 +56,30 @@ pub fn Status.span(self) -> Span {
     :covered(low) => Span { low, high: max_height_um }
     :excluded(_) => Span.unknown()
   }
+}
+
+// In a claim, this is the number of the fouled probe if there isn't one.
+pub const no_probe = -1
+
+// Whether every probe allows this surface, except that the one numbered `fouled` may read too high.
+pub spec fn all_allow(
+  probes: [Probe],
+  statuses: [Status],
+  surface: ExactSurface,
+  fouled: Int,
+) -> Bool {
+  statuses.size == probes.size
+    and every i in 0..probes.size { statuses[i].allows(probes[i], surface, i == fouled) }
+}
+
+internal spec fn Status.allows(
+  self,
+  probe: Probe,
+  surface: ExactSurface,
+  may_read_high: Bool,
+) -> Bool {
+  height = surface.height_um(probe.x_mm, probe.y_mm)
+  height <= @span().high * surface.unit and (may_read_high or @span().low * surface.unit <= height)
 }
 
 // A capacitance in femtofarads, as closely as it could be measured.
