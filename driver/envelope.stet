@@ -36,9 +36,7 @@ pub fn Envelope.has(self, surface: Surface) -> Bool {
 }
 
 pub spec fn Envelope.holds(self, surface: ExactSurface) -> Bool {
-  @level_um.holds(surface.level_um, surface.unit)
-    and @pitch.holds(surface.pitch, surface.unit)
-    and @roll.holds(surface.roll, surface.unit)
+  surface.is_in(@level_um, @pitch, @roll)
 }
 
 // The probes that could each explain a disagreement alone, by reading too high.
@@ -137,7 +135,8 @@ pub fn Layout.solve(self, statuses: [Status], pitches: Span, rolls: Span) -> Ver
 
   // No surface that the probes allow is lost.
   claim every surface: ExactSurface {
-    if surface.is_within(pitches, rolls) and all_allow(@probes, statuses, surface, no_probe) {
+    if surface.is_in(all_levels, pitches, rolls)
+        and all_allow(@probes, statuses, surface, no_probe) {
       result is :agree(found) and found.holds(surface)
     }
   }
@@ -145,7 +144,8 @@ pub fn Layout.solve(self, statuses: [Status], pitches: Span, rolls: Span) -> Ver
   // If the only trouble is one probe that reads too high, it's one of the suspects.
   claim every surface: ExactSurface {
     every fouled in 0..statuses.size {
-      if surface.is_within(pitches, rolls) and all_allow(@probes, statuses, surface, fouled) {
+      if surface.is_in(all_levels, pitches, rolls)
+          and all_allow(@probes, statuses, surface, fouled) {
         if result is :disagree(suspects) { suspects.has(fouled) }
       }
     }
@@ -153,7 +153,8 @@ pub fn Layout.solve(self, statuses: [Status], pitches: Span, rolls: Span) -> Ver
 
   spans = spans_of(statuses, pitches, rolls)
   prove every surface: ExactSurface {
-    if surface.is_within(pitches, rolls) and all_allow(@probes, statuses, surface, no_probe) {
+    if surface.is_in(all_levels, pitches, rolls)
+        and all_allow(@probes, statuses, surface, no_probe) {
       fits(spans, @probes, surface, no_probe)
     }
   } by {
@@ -162,7 +163,8 @@ pub fn Layout.solve(self, statuses: [Status], pitches: Span, rolls: Span) -> Ver
 
   prove every surface: ExactSurface {
     every fouled in 0..statuses.size {
-      if surface.is_within(pitches, rolls) and all_allow(@probes, statuses, surface, fouled) {
+      if surface.is_in(all_levels, pitches, rolls)
+          and all_allow(@probes, statuses, surface, fouled) {
         fits(spans, @probes, surface, first_probe + fouled)
       }
     }

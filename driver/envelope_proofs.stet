@@ -165,7 +165,7 @@ proof fn spans_fit(
   fouled: Int,
 ) {
   require statuses.size <= max_probes
-  require surface.is_within(pitches, rolls), all_allow(probes, statuses, surface, fouled)
+  require surface.is_in(all_levels, pitches, rolls), all_allow(probes, statuses, surface, fouled)
   claim fits(
     spans_of(statuses, pitches, rolls),
     probes,

@@ -50,7 +50,6 @@ internal spec fn Span.holds(self, value: Int, unit: Int) -> Bool {
   @low * unit <= value <= @high * unit
 }
 
-// Whether a surface has one of these pitches and rolls, and a level that a tank could have.
-pub spec fn ExactSurface.is_within(self, pitches: Span, rolls: Span) -> Bool {
-  all_levels.holds(@level_um, @unit) and pitches.holds(@pitch, @unit) and rolls.holds(@roll, @unit)
+pub spec fn ExactSurface.is_in(self, levels: Span, pitches: Span, rolls: Span) -> Bool {
+  levels.holds(@level_um, @unit) and pitches.holds(@pitch, @unit) and rolls.holds(@roll, @unit)
 }

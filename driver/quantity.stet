@@ -1,8 +1,8 @@
 // Turns the surfaces that the probes allow into an amount of fuel.
 import ./envelope { Envelope }
 import ./fit { fit }
-import ./geometry { Position, Span, Surface }
-import ./probe { Probe, Status }
+import ./geometry { ExactSurface, Position, Span, Surface }
+import ./probe { Probe, Status, all_allow, no_probe }
 import ./tank_table { Milliliters, TankTable }
 
 // The amount to show, between the least and the most that there could be. The surface is the one
@@ -15,6 +15,14 @@ pub type Quantity {
   pub readonly surface: Surface?,
 }
   claim @low_ml <= @best_ml <= @high_ml <= @capacity_ml
+
+// Whether the bounds have every volume that's within the table's tolerance of what it gives for
+// this surface, and that the tank can hold.
+internal spec fn Quantity.bounds_fuel_under(self, surface: ExactSurface, tank: TankTable) -> Bool {
+  listed_ml = tank.exact_volume_ml(surface)
+  @low_ml <= max(listed_ml - tank.tolerance_ml, 0)
+    and min(listed_ml + tank.tolerance_ml, tank.capacity_ml) <= @high_ml
+}
 
 pub Quantity is Shown {
   fn text(self) -> Text {
@@ -63,6 +71,13 @@ pub fn estimate(
     (found.surface is not none) == statuses.any(status => status is :wet(_, _))
   }
 
+  // The bounds have whatever the tank could hold under any surface that the probes allow.
+  claim every surface: ExactSurface {
+    if allowed.holds(surface) and all_allow(probes, statuses, surface, no_probe) {
+      result is some(found) and found.bounds_fuel_under(surface, tank)
+    }
+  }
+
   if allowed.is_empty() { return none }
   volumes = try tank.extremes(allowed.pitch, allowed.roll, (pitches, rolls) => {
     levels_at(probes, statuses, allowed.level_um, pitches, rolls)
@@ -95,9 +110,31 @@ fn levels_at(
   rolls: Span,
 ) -> Span? {
   require statuses.size == probes.size
+  claim never panics
+  claim every surface: ExactSurface {
+    if surface.is_in(levels, pitches, rolls) and all_allow(probes, statuses, surface, no_probe) {
+      result is some(found) and found.holds(surface.level_um, surface.unit)
+    }
+  }
 
   var low = Int(levels.low), high = Int(levels.high)
   for i, status in statuses {
+    invariant every surface: ExactSurface {
+      if surface.is_in(levels, pitches, rolls) and all_allow(probes, statuses, surface, no_probe) {
+        low * surface.unit <= surface.level_um <= high * surface.unit
+      }
+    }
+
+    prove every surface: ExactSurface {
+      if surface.is_in(levels, pitches, rolls) {
+        rises_hold(pitches, probes[i].x_mm, surface.pitch, surface.unit)
+          and rises_hold(rolls, probes[i].y_mm, surface.roll, surface.unit)
+      }
+    } by {
+      rise_is_bounded(pitches, probes[i].x_mm, surface.pitch, surface.unit)
+      rise_is_bounded(rolls, probes[i].y_mm, surface.roll, surface.unit)
+    }
+
     (least_along, most_along) = rises(pitches, probes[i].x_mm)
     (least_across, most_across) = rises(rolls, probes[i].y_mm)
     low = max(low, status.span().low - most_along - most_across)
@@ -111,4 +148,20 @@ fn levels_at(
 fn rises(slopes: Span, distance_mm: Position) -> (Int, Int) {
   (a, b) = (slopes.low * distance_mm, slopes.high * distance_mm)
   (min(a, b), max(a, b))
+}
+
+spec fn rises_hold(slopes: Span, distance_mm: Position, slope: Int, unit: Int) -> Bool {
+  (least, most) = rises(slopes, distance_mm)
+  least * unit <= slope * distance_mm <= most * unit
+}
+
+proof fn rise_is_bounded(slopes: Span, distance_mm: Position, slope: Int, unit: Int) {
+  require unit > 0, slopes.holds(slope, unit)
+  claim rises_hold(slopes, distance_mm, slope, unit)
+
+  prove slopes.low <= slopes.high
+
+  mul_monotonic(slopes.low, slopes.high, distance_mm.abs())
+  mul_monotonic(slopes.low * unit, slope, distance_mm.abs())
+  mul_monotonic(slope, slopes.high * unit, distance_mm.abs())
 }

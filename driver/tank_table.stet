@@ -1,5 +1,8 @@
 // A tank's volume at a grid of levels and slopes, and interpolation between them.
-import ./geometry { Level, Span, Surface, max_level_um }
+
+part tank_table_proofs
+
+import ./geometry { ExactSurface, Level, Span, Surface, all_levels, max_level_um }
 
 const max_volume_ml = 1_000_000_000
 
@@ -59,6 +62,10 @@ pub type TankTable {
   pub readonly tolerance_ml: Milliliters,
   volumes: List<Milliliters>,
 } where volumes.size == grid.size()
+  // Volume never falls as the level rises.
+  claim every at in 1..@volumes.size {
+    at % @grid.levels_um.count == 0 or @volumes[at - 1] <= @volumes[at]
+  }
 
 // volumes has a run of all the levels, from the lowest up, for each roll at each pitch. A run goes
 // from empty to full, so that levels beyond it need no entries. tolerance_ml is how far an
@@ -149,6 +156,12 @@ inline fn Grid.each_surface(self, slope_parts: Int, level_parts: Int, visit: fn(
 // The volume under a surface, by trilinear interpolation.
 pub fn TankTable.volume_ml(self, surface: Surface) -> Milliliters {
   require @grid.covers(surface.pitch, surface.roll)
+  claim result == @exact_volume_ml(ExactSurface {
+    level_um: surface.level_um,
+    pitch: surface.pitch,
+    roll: surface.roll,
+    unit: 1,
+  })
 
   cell = Cell {
     pitch: @grid.pitches.cell_of(surface.pitch),
@@ -160,7 +173,9 @@ pub fn TankTable.volume_ml(self, surface: Surface) -> Milliliters {
   @grid.blend(@corners(cell, surface.level_um), pitch_past, roll_past)
 }
 
-internal data Volumes { least_ml: Milliliters, most_ml: Milliliters } where least_ml <= most_ml
+internal data Volumes { least_ml: Milliliters, most_ml: Milliliters }
+
+internal spec fn Volumes.has(self, volume_ml: Int) -> Bool { @least_ml <= volume_ml <= @most_ml }
 
 // The least and the most that the table gives over a range of slopes. It takes the slopes one cell
 // of the grid at a time, and asks levels_at which levels go with those pitches and rolls. It
@@ -169,33 +184,110 @@ internal inline fn TankTable.extremes(
   self,
   pitches: Span,
   rolls: Span,
-  levels_at: fn(Span, Span) -> Span?,
+  levels_at: pure fn(Span, Span) -> Span?,
 ) -> Volumes? {
   require @grid.covers(pitches.low, rolls.low), @grid.covers(pitches.high, rolls.high)
   require not pitches.is_empty(), not rolls.is_empty()
+  claim if result is some(found) { found.least_ml <= found.most_ml }
+  claim every surface: ExactSurface {
+    if is_offered(surface, pitches, rolls, levels_at) {
+      result is some(found) and found.has(@exact_volume_ml(surface))
+    }
+  }
+
+  prove every surface: ExactSurface {
+    if surface.is_in(all_levels, pitches, rolls) {
+      @grid.pitches.has_in_part(pitches, surface.pitch, surface.unit)
+        and @grid.rolls.has_in_part(rolls, surface.roll, surface.unit)
+    }
+  } by {
+    part_has_value(@grid.pitches, pitches, surface.pitch, surface.unit)
+    part_has_value(@grid.rolls, rolls, surface.roll, surface.unit)
+  }
 
   var least: Milliliters = max_volume_ml, most: Milliliters = 0
-  for i in @grid.pitches.cell_of(pitches.low)..=@grid.pitches.cell_of(pitches.high) {
-    some_pitches = @grid.pitches.part_of(pitches, i)
-    for j in @grid.rolls.cell_of(rolls.low)..=@grid.rolls.cell_of(rolls.high) {
-      some_rolls = @grid.rolls.part_of(rolls, j)
-      levels = levels_at(some_pitches, some_rolls) else continue
+  for i in @grid.pitches.cell_of(pitches.low)..@grid.pitches.cell_of(pitches.high) + 1 {
+    invariant every surface: ExactSurface {
+      if is_offered(surface, pitches, rolls, levels_at) and @grid.puts_before(i, 0, surface) {
+        least <= @exact_volume_ml(surface) <= most
+      }
+    }
 
-      // Volume never falls as the level rises, and within a cell it's linear in each slope. So the
-      // extremes are at the ends of all three.
-      lowest = @corners(Cell { pitch: i, roll: j }, levels.low)
-      highest = @corners(Cell { pitch: i, roll: j }, levels.high)
-      for pitch in [some_pitches.low, some_pitches.high] {
-        for roll in [some_rolls.low, some_rolls.high] {
-          (pitch_past, roll_past) = (pitch - @grid.pitches.point(i), roll - @grid.rolls.point(j))
-          least = min(least, @grid.blend(lowest, pitch_past, roll_past))
-          most = max(most, @grid.blend(highest, pitch_past, roll_past))
+    some_pitches = @grid.pitches.part_of(pitches, i)
+    for j in @grid.rolls.cell_of(rolls.low)..@grid.rolls.cell_of(rolls.high) + 1 {
+      invariant every surface: ExactSurface {
+        if is_offered(surface, pitches, rolls, levels_at) and @grid.puts_before(i, j, surface) {
+          least <= @exact_volume_ml(surface) <= most
         }
       }
+
+      some_rolls = @grid.rolls.part_of(rolls, j)
+      levels = levels_at(some_pitches, some_rolls) else continue
+      found = @extremes_in(Cell { pitch: i, roll: j }, levels, some_pitches, some_rolls)
+      (least, most) = (min(least, found.least_ml), max(most, found.most_ml))
     }
   }
 
   if least <= most { Volumes { least_ml: least, most_ml: most } } else { none }
+}
+
+// Whether a surface has these slopes, and levels_at gives its level for any part of them that it
+// has.
+internal spec fn is_offered(
+  surface: ExactSurface,
+  pitches: Span,
+  rolls: Span,
+  levels_at: pure fn(Span, Span) -> Span?,
+) -> Bool {
+  surface.is_in(all_levels, pitches, rolls) and every some_pitches: Span {
+    every some_rolls: Span {
+      if surface.is_in(all_levels, some_pitches, some_rolls)
+          and levels_at(some_pitches, some_rolls) returns found {
+        found is some(levels) and levels.holds(surface.level_um, surface.unit)
+      }
+    }
+  }
+}
+
+// Volume never falls as the level rises, and within a cell it's linear in each slope. So the
+// extremes are at the ends of all three.
+fn TankTable.extremes_in(self, cell: Cell, levels: Span, pitches: Span, rolls: Span) -> Volumes {
+  require @grid.pitches.step_has(cell.pitch, pitches), @grid.rolls.step_has(cell.roll, rolls)
+  claim every surface: ExactSurface {
+    if @grid.puts_in(cell, surface) and surface.is_in(levels, pitches, rolls) {
+      result.has(@exact_volume_ml(surface))
+    }
+  } by {
+    edges_cover_box(result, self, cell, levels, pitches, rolls, surface)
+  }
+
+  (a, b, c, d) = @at_ends(cell, levels.low, pitches, rolls)
+  (e, f, g, h) = @at_ends(cell, levels.high, pitches, rolls)
+  Volumes { least_ml: min(min(a, b), min(c, d)), most_ml: max(max(e, f), max(g, h)) }
+}
+
+// The volumes at a level, for each end of these pitches with each end of these rolls.
+fn TankTable.at_ends(
+  self,
+  cell: Cell,
+  level_um: Int,
+  pitches: Span,
+  rolls: Span,
+) -> (Milliliters, Milliliters, Milliliters, Milliliters) {
+  require @grid.pitches.step_has(cell.pitch, pitches), @grid.rolls.step_has(cell.roll, rolls)
+  claim result.0 == @in_cell(cell.pitch, cell.roll, level_um, pitches.low, rolls.low)
+  claim result.1 == @in_cell(cell.pitch, cell.roll, level_um, pitches.low, rolls.high)
+  claim result.2 == @in_cell(cell.pitch, cell.roll, level_um, pitches.high, rolls.low)
+  claim result.3 == @in_cell(cell.pitch, cell.roll, level_um, pitches.high, rolls.high)
+
+  corners = @corners(cell, level_um)
+  (pitch, roll) = (@grid.pitches.point(cell.pitch), @grid.rolls.point(cell.roll))
+  (
+    @grid.blend(corners, pitches.low - pitch, rolls.low - roll),
+    @grid.blend(corners, pitches.low - pitch, rolls.high - roll),
+    @grid.blend(corners, pitches.high - pitch, rolls.low - roll),
+    @grid.blend(corners, pitches.high - pitch, rolls.high - roll),
+  )
 }
 
 // The slopes between two neighboring pitches and two neighboring rolls, by the lower indexes.
@@ -204,12 +296,19 @@ data Cell { pitch: Size, roll: Size }
 // The index of the point that starts the step with this value in it.
 fn Axis.cell_of(self, value: Int) -> Size {
   require @first <= value <= @last()
+  claim result < @count - 1 and @point(result) <= value <= @point(result + 1)
 
   min((value - @first) / @step, @count - 2)
 }
 
+fn Axis.step_has(self, cell: Size, span: Span) -> Bool {
+  cell < @count - 1 and @point(cell) <= span.low <= span.high <= @point(cell) + @step
+}
+
 fn Axis.part_of(self, span: Span, cell: Size) -> Span {
-  require cell < @count - 1, @last() <= max_level_um
+  require @first <= span.low <= span.high <= @last()
+  require @cell_of(span.low) <= cell <= @cell_of(span.high)
+  claim @step_has(cell, result)
 
   Span { low: max(span.low, @point(cell)), high: min(span.high, @point(cell + 1)) }
 }
@@ -217,6 +316,7 @@ fn Axis.part_of(self, span: Span, cell: Size) -> Span {
 // The volumes at a level for a cell's four corners, with the two at the lower pitch first.
 fn TankTable.corners(self, cell: Cell, level_um: Int) -> [Milliliters; 4] {
   require cell.pitch < @grid.pitches.count - 1, cell.roll < @grid.rolls.count - 1
+  claim patch_of(result) == @patch(cell.pitch, cell.roll, level_um, 1)
 
   levels = @grid.levels_um
   step_um = levels.step
@@ -226,11 +326,13 @@ fn TankTable.corners(self, cell: Cell, level_um: Int) -> [Milliliters; 4] {
   level = min(rise_um / step_um, levels.count - 2)
   past_um = rise_um - level * step_um
 
+  prove level == levels.exact_cell(level_um.clamp(levels.first, levels.last()), 1)
   var corners: [Milliliters; 4] = [0; 4]
   for corner in 0..4 {
     run = (cell.pitch + corner / 2) * @grid.rolls.count + cell.roll + corner % 2
     at = run * levels.count + level
     corners[corner] = mix(@volumes[at], @volumes[at + 1], past_um, step_um) / step_um
+    prove corners[corner] == @along_run(run, level_um, 1)
   }
 
   corners
@@ -239,7 +341,7 @@ fn TankTable.corners(self, cell: Cell, level_um: Int) -> [Milliliters; 4] {
 // Interpolates between a cell's corners, at slopes that are this far past its lowest ones.
 fn Grid.blend(self, corners: [Milliliters; 4], pitch_past: Int, roll_past: Int) -> Milliliters {
   require 0 <= pitch_past <= @pitches.step, 0 <= roll_past <= @rolls.step
-  claim never panics
+  claim result == patch_of(corners).at(pitch_past, @pitches.step, roll_past, @rolls.step)
 
   prove @pitches.step <= 2000 and @rolls.step <= 2000
   near = mix(corners[0], corners[1], roll_past, @rolls.step)
