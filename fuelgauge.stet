@@ -10,10 +10,12 @@ pub module
 // too.
 must only panic explicitly
 
+part gauge_rules
+
 import ./driver/envelope { Layout, Verdict, max_probes }
-import ./driver/geometry
-import ./driver/probe
-import ./driver/quantity
+import ./driver/geometry { ExactSurface }
+import ./driver/probe { all_allow, allows, no_probe, touches_fuel }
+import ./driver/quantity { bounds_fuel_under }
 import ./driver/tank_table
 
 pub type Height = geometry.Height
@@ -101,10 +103,18 @@ pub type Gauge {
   probes: List<Probe>,
   circuit: Circuit,
   layout: Layout,
-} where probes.size <= max_probes
+} where min_probes <= probes.size <= max_probes
+  claim @layout.probes == @probes
 
 pub fn Gauge.new(take tank: TankTable, probes: [Probe], circuit: Circuit, fuel: Fuel) -> Gauge
     fails BadProbes {
+  claim if succeeds {
+    result.tank == old tank
+      and result.probes == probes
+      and result.circuit == circuit
+      and result.fuel == fuel
+  }
+
   if probes.size < min_probes { fail :too_few }
   if probes.size > max_probes { fail :too_many }
 
@@ -118,6 +128,12 @@ pub fn Gauge.new(take tank: TankTable, probes: [Probe], circuit: Circuit, fuel: 
 
 // Times the reference and then each probe, and works out how much fuel there is.
 pub fn Gauge.read(self) -> Reading uses ChargeTimer {
+  // The reading is made from one set of timings. gauge_rules.stet has the rules that follow.
+  claim Gauge.measure.calls.size == 1
+  claim any Gauge.measure(gauge) returned timings {
+    identical(gauge, self) and result == @interpret(timings)
+  }
+
   claim terminates
   claim result.statuses.size == @probes.size
   claim before ChargeTimer.time(channel) {
@@ -155,6 +171,19 @@ pub fn Gauge.read(self) -> Reading uses ChargeTimer {
 data Timings { reference: u32?, probes: [u32?; max_probes] }
 
 fn Gauge.measure(self) -> Timings uses ChargeTimer {
+  // Each count is filed under its own channel, and no channel is skipped.
+  claim every ChargeTimer.time(channel) returned ticks {
+    match channel {
+      :reference => result.reference == ticks
+      :probe(i) => i < @probes.size and result.probes[i] == ticks
+    }
+  }
+
+  claim ChargeTimer.time(:reference) called
+  claim if @usable_reference(result) is not none {
+    every i in 0..@probes.size { ChargeTimer.time(:probe(i)) called }
+  }
+
   var timings = Timings { reference: ChargeTimer.time(:reference), probes: [none; max_probes] }
   if @usable_reference(timings) is not none {
     for i in 0..@probes.size { timings.probes[i] = ChargeTimer.time(:probe(i)) }
@@ -170,27 +199,73 @@ fn Gauge.usable_reference(self, timings: Timings) -> u32? {
 
 fn Gauge.interpret(self, timings: Timings) -> Reading {
   claim never panics
-  claim if result.outcome is :quantity(found) {
-    (found.surface is not none) == result.statuses.any(status => status is :wet(_, _))
-  }
+  claim result.statuses.size == @probes.size
+  claim result.excluded == exclusions(@probes, result.statuses)
 
-  var statuses = List.filled(@probes.size, Status.excluded(:no_reference))
-  var outcome = Outcome.no_reading(:no_reference)
-  if @usable_reference(timings) is some(reference) {
-    for i, tube in @probes {
-      statuses[i] = probe.sense(tube, @fuel, @circuit, timings.probes[i], reference)
+  // Each status comes from that probe's own count, unless the cross-check has dropped it.
+  claim @is_fair_cross_check(@sense_all(timings), result.statuses)
+
+  // The outcome comes from those statuses alone, and an excluded one has no height.
+  claim result.outcome
+    == if @usable_reference(timings) is none {
+      :no_reading(:no_reference)
+    } else {
+      @conclude(result.statuses, @solve(result.statuses))
     }
 
-    outcome = @cross_check(edit statuses)
+  var statuses = @sense_all(timings)
+  var outcome = Outcome.no_reading(:no_reference)
+  if @usable_reference(timings) is not none {
+    verdict = @cross_check(edit statuses)
+    outcome = @conclude(statuses, verdict)
   }
 
   Reading { outcome, excluded: exclusions(@probes, statuses), statuses }
 }
 
+fn Gauge.sense_all(self, timings: Timings) -> List<Status> {
+  claim result.size == @probes.size
+  claim every i in 0..@probes.size { result[i] == @own_status(timings, i) }
+
+  var statuses = List.filled(@probes.size, Status.excluded(:no_reference))
+  if @usable_reference(timings) is some(reference) {
+    for i, tube in @probes {
+      statuses[i] = probe.sense(tube, @fuel, @circuit, timings.probes[i], reference)
+    }
+  }
+
+  statuses
+}
+
 // A trace of water leaves a probe in range, and shows only against the others. So if they disagree,
 // this excludes every probe that could be the cause, and tries the rest.
-fn Gauge.cross_check(self, edit statuses: [Status]) -> Outcome {
+fn Gauge.cross_check(self, edit statuses: [Status]) -> Verdict {
   require statuses.size == @probes.size
+  claim @is_fair_cross_check(old statuses, statuses)
+  claim result == @solve(statuses)
+
+  verdict = @solve(statuses)
+  :disagree(suspects) = verdict else return verdict
+  fault: Fault = if suspects.count() == 1 { :water } else { :suspect }
+  for i in 0..statuses.size {
+    invariant every j in 0..statuses.size {
+      statuses[j]
+        == if j < i and suspects.has(j) and touches_fuel((old statuses)[j]) {
+          :excluded(fault)
+        } else {
+          (old statuses)[j]
+        }
+    }
+
+    if suspects.has(i) and touches_fuel(statuses[i]) { statuses[i] = :excluded(fault) }
+  }
+
+  @solve(statuses)
+}
+
+fn Gauge.conclude(self, statuses: [Status], verdict: Verdict) -> Outcome {
+  require statuses.size == @probes.size
+  proved require verdict == @solve(statuses)
   claim if result is :quantity(found) { found.capacity_ml == @tank.capacity_ml }
   claim if result is :quantity(found) {
     (found.surface is not none) == statuses.any(status => status is :wet(_, _))
@@ -198,15 +273,11 @@ fn Gauge.cross_check(self, edit statuses: [Status]) -> Outcome {
 
   claim (result is :no_reading(:too_few_probes))
     == (statuses.size - statuses.count(status => status is :excluded(_)) < min_probes)
-
-  var verdict = @solve(statuses)
-  if verdict is :disagree(suspects) {
-    fault: Fault = if suspects.count() == 1 { :water } else { :suspect }
-    for i in 0..statuses.size {
-      if suspects.has(i) { statuses[i] = :excluded(fault) }
+  claim every surface: ExactSurface {
+    if @covers(surface) and all_allow(@probes, statuses, surface, no_probe) {
+      result is :no_reading(:too_few_probes)
+        or (result is :quantity(found) and bounds_fuel_under(found, surface, @tank))
     }
-
-    verdict = @solve(statuses)
   }
 
   if statuses.count(status => status is not :excluded(_)) < min_probes {

@@ -48,7 +48,15 @@ pub fn Suspects.has(self, probe: Size) -> Bool {
   (@facts >> (first_probe + probe)) & 1 == 1
 }
 
-pub fn Suspects.count(self) -> Int { (@facts >> first_probe).count_ones() }
+pub fn Suspects.count(self) -> Int {
+  claim every b in 0..max_probes {
+    every a in 0..max_probes {
+      if a != b and @has(a) and @has(b) { result > 1 }
+    }
+  }
+
+  (@facts >> first_probe).count_ones()
+}
 
 pub type Verdict = agree(Envelope) | disagree(Suspects)
 

@@ -58,6 +58,8 @@ pub fn Status.span(self) -> Span {
   }
 }
 
+pub fn touches_fuel(status: Status) -> Bool { status is :wet(_, _) | :covered(_) }
+
 // In a claim, this is the number of the fouled probe if there isn't one.
 pub const no_probe = -1
 
@@ -69,17 +71,17 @@ pub spec fn all_allow(
   fouled: Int,
 ) -> Bool {
   statuses.size == probes.size
-    and every i in 0..probes.size { statuses[i].allows(probes[i], surface, i == fouled) }
+    and every i in 0..probes.size { allows(statuses[i], probes[i], surface, i == fouled) }
 }
 
-internal spec fn Status.allows(
-  self,
+pub spec fn allows(
+  status: Status,
   probe: Probe,
   surface: ExactSurface,
   may_read_high: Bool,
 ) -> Bool {
-  height = surface.height_um(probe.x_mm, probe.y_mm)
-  height <= @span().high * surface.unit and (may_read_high or @span().low * surface.unit <= height)
+  (span, height) = (status.span(), surface.height_um(probe.x_mm, probe.y_mm))
+  height <= span.high * surface.unit and (may_read_high or span.low * surface.unit <= height)
 }
 
 // A capacitance in femtofarads, as closely as it could be measured.

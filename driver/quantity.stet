@@ -18,10 +18,10 @@ pub type Quantity {
 
 // Whether the bounds have every volume that's within the table's tolerance of what it gives for
 // this surface, and that the tank can hold.
-internal spec fn Quantity.bounds_fuel_under(self, surface: ExactSurface, tank: TankTable) -> Bool {
+pub spec fn bounds_fuel_under(found: Quantity, surface: ExactSurface, tank: TankTable) -> Bool {
   listed_ml = tank.exact_volume_ml(surface)
-  @low_ml <= max(listed_ml - tank.tolerance_ml, 0)
-    and min(listed_ml + tank.tolerance_ml, tank.capacity_ml) <= @high_ml
+  found.low_ml <= max(listed_ml - tank.tolerance_ml, 0)
+    and min(listed_ml + tank.tolerance_ml, tank.capacity_ml) <= found.high_ml
 }
 
 pub Quantity is Shown {
@@ -74,7 +74,7 @@ pub fn estimate(
   // The bounds have whatever the tank could hold under any surface that the probes allow.
   claim every surface: ExactSurface {
     if allowed.holds(surface) and all_allow(probes, statuses, surface, no_probe) {
-      result is some(found) and found.bounds_fuel_under(surface, tank)
+      result is some(found) and bounds_fuel_under(found, surface, tank)
     }
   }
 
@@ -155,7 +155,7 @@ spec fn rises_hold(slopes: Span, distance_mm: Position, slope: Int, unit: Int) -
   least * unit <= slope * distance_mm <= most * unit
 }
 
-proof fn rise_is_bounded(slopes: Span, distance_mm: Position, slope: Int, unit: Int) {
+pub proof fn rise_is_bounded(slopes: Span, distance_mm: Position, slope: Int, unit: Int) {
   require unit > 0, slopes.holds(slope, unit)
   claim rises_hold(slopes, distance_mm, slope, unit)
 

@@ -1,0 +1,183 @@
+// The rules of NOTES.md that relate a reading to the real fuel. They're stated of `interpret`, and
+// `Gauge.read` claims that its result is what that gives for the timings that it took.
+
+part of fuelgauge
+
+// Rule 2. If the probes in use are sound, the real fuel is between the bounds, whatever the
+// excluded ones read. The only other answer is that too few are left.
+internal proof fn bounds_have_the_real_fuel(gauge: Gauge, timings: Timings, surface: ExactSurface) {
+  require gauge.usable_reference(timings) is not none, gauge.covers(surface)
+
+  spec reading = gauge.interpret(timings)
+
+  require every i in 0..gauge.probes.size {
+    reading.statuses[i] is :excluded(_) or gauge.is_sound(timings, i, surface)
+  }
+
+  claim match reading.outcome {
+    :quantity(found) => bounds_fuel_under(found, surface, gauge.tank)
+    :no_reading(reason) => reason is :too_few_probes
+  }
+
+  prove every i in 0..gauge.probes.size {
+    allows(reading.statuses[i], gauge.probes[i], surface, false)
+  } by {
+    status_is_true(gauge, timings, i, surface)
+  }
+
+  prove all_allow(gauge.probes, reading.statuses, surface, no_probe)
+}
+
+// Rule 3. A sound probe that's dry or covered is never taken for a depth, whatever the others read.
+internal proof fn depths_are_real(gauge: Gauge, timings: Timings, surface: ExactSurface, i: Size) {
+  require i < gauge.probes.size, gauge.is_sound(timings, i, surface)
+  claim if gauge.interpret(timings).statuses[i] is :wet(_, _) {
+    probe.crosses(surface, gauge.probes[i])
+  }
+
+  if gauge.sample(timings, i) is some(sample) { probe.sound_probe_is_read_truly(sample, surface) }
+}
+
+// Rule 6. If every probe is sound, none is left out, and there's a quantity.
+internal proof fn sound_probes_are_all_used(gauge: Gauge, timings: Timings, surface: ExactSurface) {
+  require gauge.covers(surface)
+  require every i in 0..gauge.probes.size { gauge.is_sound(timings, i, surface) }
+
+  spec reading = gauge.interpret(timings)
+  claim reading.excluded.is_empty() and reading.outcome is :quantity(_)
+
+  prove gauge.is_sound(timings, 0, surface)
+  sensed = gauge.sense_all(timings)
+  prove every i in 0..gauge.probes.size {
+    allows(sensed[i], gauge.probes[i], surface, false) and sensed[i] is not :excluded(_)
+  } by {
+    status_is_true(gauge, timings, i, surface)
+  }
+
+  prove all_allow(gauge.probes, sensed, surface, no_probe)
+  prove reading.statuses == sensed
+  prove sensed.count(status => status is :excluded(_)) == 0
+}
+
+// Say that one probe may read too high, and each of the others is sound or fails by its own timing.
+// A sound one is then only dropped as a suspect, and along with the fouled one.
+internal proof fn lone_trace_is_not_blamed_on_another(
+  gauge: Gauge,
+  timings: Timings,
+  surface: ExactSurface,
+  fouled: Size,
+  other: Size,
+) {
+  require gauge.covers(surface),
+    other != fouled,
+    other < gauge.probes.size,
+    fouled < gauge.probes.size
+  require gauge.is_sound(timings, other, surface)
+  require gauge.sample(timings, fouled) is some(sample) and not sample.is_too_low(surface)
+  require every i in 0..gauge.probes.size {
+    i == fouled
+      or gauge.is_sound(timings, i, surface)
+      or gauge.own_status(timings, i) is :excluded(_)
+  }
+
+  spec statuses = gauge.interpret(timings).statuses
+  claim if statuses[other] is :excluded(fault) {
+    fault is :suspect and statuses[fouled] is :excluded(_)
+  }
+
+  sensed = gauge.sense_all(timings)
+  prove every i in 0..gauge.probes.size {
+    allows(sensed[i], gauge.probes[i], surface, i == fouled)
+  } by {
+    status_is_true(gauge, timings, i, surface)
+  }
+
+  prove all_allow(gauge.probes, sensed, surface, fouled)
+  status_is_true(gauge, timings, other, surface)
+  status_is_true(gauge, timings, fouled, surface)
+  prove touches_fuel(sensed[fouled]) or all_allow(gauge.probes, sensed, surface, no_probe)
+}
+
+spec fn Gauge.is_fair_cross_check(self, before: [Status], after: [Status]) -> Bool {
+  require before.size == @probes.size, after.size == @probes.size
+
+  // All that it may do is to blame water for a probe that reads some fuel.
+  only_drops = every i in 0..before.size {
+    after[i] == before[i] or (touches_fuel(before[i]) and after[i] is :excluded(:water | :suspect))
+  }
+
+  // It drops nothing if any flat surface fits every probe.
+  spares_all = every surface: ExactSurface {
+    if @covers(surface) and all_allow(@probes, before, surface, no_probe) { after == before }
+  }
+
+  // If one probe's reading too high would explain the rest, no other is blamed in its place.
+  spares_others = every surface: ExactSurface {
+    every fouled in 0..before.size {
+      if @covers(surface)
+          and all_allow(@probes, before, surface, fouled)
+          and touches_fuel(before[fouled]) {
+        every i in 0..before.size {
+          i == fouled
+            or after[i] == before[i]
+            or (after[i] is :excluded(:suspect) and after[fouled] is :excluded(:suspect))
+        }
+      }
+    }
+  }
+
+  only_drops and spares_all and spares_others
+}
+
+spec fn Gauge.covers(self, surface: ExactSurface) -> Bool {
+  surface.is_in(geometry.all_levels, @tank.grid.pitches.span(), @tank.grid.rolls.span())
+}
+
+// Whether probe i's count is one that the physics allows under this surface, and fine enough to
+// use.
+spec fn Gauge.is_sound(self, timings: Timings, i: Size, surface: ExactSurface) -> Bool {
+  require i < @probes.size
+
+  @sample(timings, i) is some(sample)
+    and not (sample.is_too_low(surface) or sample.is_too_high(surface) or sample.is_too_coarse())
+}
+
+spec fn Gauge.sample(self, timings: Timings, i: Size) -> probe.Sample? {
+  require i < @probes.size
+
+  ticks = timings.probes[i] else return none
+  reference = @usable_reference(timings) else return none
+  probe.Sample { probe: @probes[i], fuel: @fuel, circuit: @circuit, ticks, reference }
+}
+
+// What probe i says by its own count, before the cross-check.
+spec fn Gauge.own_status(self, timings: Timings, i: Size) -> Status {
+  require i < @probes.size
+
+  if @usable_reference(timings) is none { return :excluded(:no_reference) }
+  if @sample(timings, i) is some(sample) { sample.status() } else { :excluded(:shorted) }
+}
+
+proof fn status_is_true(gauge: Gauge, timings: Timings, i: Size, surface: ExactSurface) {
+  require i < gauge.probes.size, gauge.covers(surface)
+
+  spec tube = gauge.probes[i]
+  spec status = gauge.own_status(timings, i)
+  claim every fault: Fault { allows(:excluded(fault), tube, surface, false) }
+  claim if gauge.sample(timings, i) is some(sample) and not sample.is_too_low(surface) {
+    allows(status, tube, surface, true)
+  }
+
+  claim if gauge.is_sound(timings, i, surface) {
+    allows(status, tube, surface, false) and status is not :excluded(_)
+  }
+
+  prove surface.is_in(geometry.all_levels, geometry.all_slopes, geometry.all_slopes)
+  quantity.rise_is_bounded(geometry.all_slopes, tube.x_mm, surface.pitch, surface.unit)
+  quantity.rise_is_bounded(geometry.all_slopes, tube.y_mm, surface.roll, surface.unit)
+  mul_monotonic(tube.x_mm.abs() + tube.y_mm.abs(), 20_000, surface.unit)
+  prove every fault: Fault { allows(:excluded(fault), tube, surface, false) }
+  if gauge.sample(timings, i) is some(sample) and not sample.is_too_low(surface) {
+    probe.sound_probe_is_read_truly(sample, surface)
+  }
+}
