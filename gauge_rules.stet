@@ -38,6 +38,29 @@ internal proof fn depths_are_real(gauge: Gauge, timings: Timings, surface: Exact
   if gauge.sample(timings, i) is some(sample) { probe.sound_probe_is_read_truly(sample, surface) }
 }
 
+// Rule 4. Two readings that exclude the same probes have the same outcome, whatever those read.
+internal proof fn excluded_probes_dont_count(gauge: Gauge, a: Timings, b: Timings) {
+  spec first = gauge.interpret(a)
+  spec second = gauge.interpret(b)
+
+  require a.reference == b.reference
+  require every i in 0..gauge.probes.size {
+    (first.statuses[i] is :excluded(_)) == (second.statuses[i] is :excluded(_))
+      and (first.statuses[i] is :excluded(_) or a.probes[i] == b.probes[i])
+  }
+
+  claim first.outcome == second.outcome
+
+  prove probe.differ_only_in_faults(first.statuses, second.statuses)
+  (pitches, rolls) = (gauge.tank.grid.pitches.span(), gauge.tank.grid.rolls.span())
+  envelope.solve_ignores_faults(gauge.layout, first.statuses, second.statuses, pitches, rolls)
+  if gauge.solve(first.statuses) is :agree(allowed) {
+    quantity.estimate_ignores_faults(
+      gauge.tank, gauge.probes, first.statuses, second.statuses, allowed,
+    )
+  }
+}
+
 // Rule 6. If every probe is sound, none is left out, and there's a quantity.
 internal proof fn sound_probes_are_all_used(gauge: Gauge, timings: Timings, surface: ExactSurface) {
   require gauge.covers(surface)

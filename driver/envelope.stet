@@ -9,7 +9,7 @@
 part envelope_proofs
 
 import ./geometry { ExactSurface, Span, Surface, all_levels, all_slopes }
-import ./probe { Probe, Status, all_allow, no_probe }
+import ./probe { Probe, Status, all_allow, differ_only_in_faults, no_probe }
 
 // The equations grow as the fourth power of this. There are 3,876 for 16 probes.
 pub const max_probes = 16
@@ -180,7 +180,21 @@ pub fn Layout.solve(self, statuses: [Status], pitches: Span, rolls: Span) -> Ver
     spans_fit(statuses, pitches, rolls, @probes, surface, fouled)
   }
 
-  var bounds = [all_levels, pitches, rolls]
+  @verdict_on(spans)
+}
+
+fn Layout.verdict_on(self, spans: Spans) -> Verdict {
+  require spans[0] == all_levels, spans[1].is_within(all_slopes), spans[2].is_within(all_slopes)
+  claim if result is :agree(found) {
+    found.pitch.is_within(spans[1]) and found.roll.is_within(spans[2])
+  }
+
+  claim if result is :disagree(suspects) { has_raised(suspects.facts, spans, @probes) }
+  claim every surface: ExactSurface {
+    if fits(spans, @probes, surface, no_probe) { result is :agree(found) and found.holds(surface) }
+  }
+
+  var bounds = [spans[0], spans[1], spans[2]]
   for equation in @equations {
     invariant keeps_surfaces(bounds, spans, @probes)
 

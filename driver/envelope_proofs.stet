@@ -226,3 +226,17 @@ spec fn has_raised(facts: u32, spans: Spans, probes: [Probe]) -> Bool {
     }
   }
 }
+
+pub proof fn solve_ignores_faults(
+  layout: Layout,
+  a: [Status],
+  b: [Status],
+  pitches: Span,
+  rolls: Span,
+) {
+  require a.size <= max_probes, pitches.is_within(all_slopes), rolls.is_within(all_slopes)
+  require differ_only_in_faults(a, b)
+  claim layout.solve(a, pitches, rolls) == layout.solve(b, pitches, rolls)
+
+  prove spans_of(a, pitches, rolls) == spans_of(b, pitches, rolls)
+}

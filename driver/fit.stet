@@ -33,13 +33,7 @@ pub fn fit(probes: [Probe], statuses: [Status], allowed: Envelope) -> Surface? {
   require statuses.size == probes.size, not allowed.is_empty()
   claim (result is not none) == statuses.any(status => status is :wet(_, _))
 
-  var sums = Sums {}
-  for i, status in statuses {
-    if status is :wet(height, _) {
-      sums.add(F64(probes[i].x_mm), F64(probes[i].y_mm), F64(height))
-    }
-  }
-
+  sums = wet_sums(probes, statuses)
   if sums.count == 0 { return none }
 
   // These are the normal equations, taken about the probes' centroid.
@@ -55,6 +49,36 @@ pub fn fit(probes: [Probe], statuses: [Status], allowed: Envelope) -> Surface? {
   pitch = nearest(allowed.pitch, (xz * yy - yz * xy) / determinant)
   roll = nearest(allowed.roll, (yz * xx - xz * xy) / determinant)
   Surface { level_um: nearest(allowed.level_um, z - F64(pitch) * x - F64(roll) * y), pitch, roll }
+}
+
+// In a given envelope, only the depths decide the surface. It's the same whether another probe is
+// dry, covered or excluded, and whatever that read.
+pub proof fn only_depths_pull(probes: [Probe], a: [Status], b: [Status], allowed: Envelope) {
+  require a.size == probes.size, b.size == probes.size, not allowed.is_empty()
+  require every i in 0..probes.size { depth_of(a[i]) == depth_of(b[i]) }
+  claim fit(probes, a, allowed) == fit(probes, b, allowed)
+
+  prove every n in 0..probes.size + 1 {
+    identical(wet_sums.given(probes, a).after(n).sums, wet_sums.given(probes, b).after(n).sums)
+  }
+}
+
+spec fn depth_of(status: Status) -> Int? {
+  if status is :wet(height, _) { height } else { none }
+}
+
+fn wet_sums(probes: [Probe], statuses: [Status]) -> Sums {
+  require statuses.size == probes.size
+  claim result.count == statuses.count(status => status is :wet(_, _))
+
+  var sums = Sums {}
+  for i, status in statuses {
+    if status is :wet(height, _) {
+      sums.add(F64(probes[i].x_mm), F64(probes[i].y_mm), F64(height))
+    }
+  }
+
+  sums
 }
 
 fn middle(span: Span) -> F64 { F64(span.low + span.high) / 2.0 }

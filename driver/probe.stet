@@ -84,6 +84,13 @@ pub spec fn allows(
   height <= span.high * surface.unit and (may_read_high or span.low * surface.unit <= height)
 }
 
+// Whether two lists differ only in why their probes were excluded.
+pub spec fn differ_only_in_faults(a: [Status], b: [Status]) -> Bool {
+  a.size == b.size and every i in 0..a.size {
+    a[i] == b[i] or (a[i] is :excluded(_) and b[i] is :excluded(_))
+  }
+}
+
 // A capacitance in femtofarads, as closely as it could be measured.
 type Measured = Int where -(1 << 56) <= it <= 1 << 56
 data Capacitance { low: Measured, high: Measured }

@@ -1,9 +1,12 @@
 // Turns the surfaces that the probes allow into an amount of fuel.
-import ./envelope { Envelope }
-import ./fit { fit }
+
+part quantity_proofs
+
+import ./envelope { Envelope, max_probes }
+import ./fit { fit, only_depths_pull }
 import ./geometry { ExactSurface, Position, Span, Surface }
-import ./probe { Probe, Status, all_allow, no_probe }
-import ./tank_table { Milliliters, TankTable }
+import ./probe { Probe, Status, all_allow, differ_only_in_faults, no_probe }
+import ./tank_table { Milliliters, TankTable, Volumes }
 
 // The amount to show, between the least and the most that there could be. The surface is the one
 // that was fitted, or none if no probe had a depth.
@@ -63,7 +66,7 @@ pub fn estimate(
   statuses: [Status],
   allowed: Envelope,
 ) -> Quantity? {
-  require statuses.size == probes.size
+  require statuses.size == probes.size, probes.size <= max_probes
   require allowed.pitch.is_within(tank.grid.pitches.span())
   require allowed.roll.is_within(tank.grid.rolls.span())
   claim if result is some(found) { found.capacity_ml == tank.capacity_ml }
@@ -79,9 +82,7 @@ pub fn estimate(
   }
 
   if allowed.is_empty() { return none }
-  volumes = try tank.extremes(allowed.pitch, allowed.roll, (pitches, rolls) => {
-    levels_at(probes, statuses, allowed.level_um, pitches, rolls)
-  })
+  volumes = try volumes_within(tank, probes, heights_of(statuses), allowed)
 
   // The table's own error widens the bounds, but not past empty or full.
   high_ml = min(volumes.most_ml + tank.tolerance_ml, tank.capacity_ml)
@@ -100,45 +101,73 @@ pub fn estimate(
   Quantity { low_ml, best_ml, high_ml, capacity_ml: tank.capacity_ml, surface }
 }
 
+// The heights that each probe allows, which is all that the bounds take from its status.
+type Heights = [Span; max_probes]
+
+fn heights_of(statuses: [Status]) -> Heights {
+  require statuses.size <= max_probes
+  claim every i in 0..max_probes {
+    result[i] == if i < statuses.size { statuses[i].span() } else { Span.unknown() }
+  }
+
+  var heights: Heights = [Span.unknown(); max_probes]
+  for i, status in statuses { heights[i] = status.span() }
+  heights
+}
+
+fn volumes_within(
+  tank: TankTable,
+  probes: [Probe],
+  heights: Heights,
+  allowed: Envelope,
+) -> Volumes? {
+  require probes.size <= max_probes, not allowed.is_empty()
+  require allowed.pitch.is_within(tank.grid.pitches.span())
+  require allowed.roll.is_within(tank.grid.rolls.span())
+  claim every surface: ExactSurface {
+    if allowed.holds(surface) and passes_through(surface, probes, heights) {
+      result is some(found) and found.has(tank.exact_volume_ml(surface))
+    }
+  }
+
+  tank.extremes(allowed.pitch, allowed.roll, (pitches, rolls) => {
+    levels_at(probes, heights, allowed.level_um, pitches, rolls)
+  })
+}
+
 // Those of the levels that every probe allows at one of these slopes, if there are any. Where few
 // probes are wet the envelope is wide open, and this is much narrower than its own span.
-fn levels_at(
-  probes: [Probe],
-  statuses: [Status],
-  levels: Span,
-  pitches: Span,
-  rolls: Span,
-) -> Span? {
-  require statuses.size == probes.size
+fn levels_at(probes: [Probe], heights: Heights, levels: Span, pitches: Span, rolls: Span) -> Span? {
+  require probes.size <= max_probes
   claim never panics
   claim every surface: ExactSurface {
-    if surface.is_in(levels, pitches, rolls) and all_allow(probes, statuses, surface, no_probe) {
+    if surface.is_in(levels, pitches, rolls) and passes_through(surface, probes, heights) {
       result is some(found) and found.holds(surface.level_um, surface.unit)
     }
   }
 
   var low = Int(levels.low), high = Int(levels.high)
-  for i, status in statuses {
+  for i, tube in probes {
     invariant every surface: ExactSurface {
-      if surface.is_in(levels, pitches, rolls) and all_allow(probes, statuses, surface, no_probe) {
+      if surface.is_in(levels, pitches, rolls) and passes_through(surface, probes, heights) {
         low * surface.unit <= surface.level_um <= high * surface.unit
       }
     }
 
     prove every surface: ExactSurface {
       if surface.is_in(levels, pitches, rolls) {
-        rises_hold(pitches, probes[i].x_mm, surface.pitch, surface.unit)
-          and rises_hold(rolls, probes[i].y_mm, surface.roll, surface.unit)
+        rises_hold(pitches, tube.x_mm, surface.pitch, surface.unit)
+          and rises_hold(rolls, tube.y_mm, surface.roll, surface.unit)
       }
     } by {
-      rise_is_bounded(pitches, probes[i].x_mm, surface.pitch, surface.unit)
-      rise_is_bounded(rolls, probes[i].y_mm, surface.roll, surface.unit)
+      rise_is_bounded(pitches, tube.x_mm, surface.pitch, surface.unit)
+      rise_is_bounded(rolls, tube.y_mm, surface.roll, surface.unit)
     }
 
-    (least_along, most_along) = rises(pitches, probes[i].x_mm)
-    (least_across, most_across) = rises(rolls, probes[i].y_mm)
-    low = max(low, status.span().low - most_along - most_across)
-    high = min(high, status.span().high - least_along - least_across)
+    (least_along, most_along) = rises(pitches, tube.x_mm)
+    (least_across, most_across) = rises(rolls, tube.y_mm)
+    low = max(low, heights[i].low - most_along - most_across)
+    high = min(high, heights[i].high - least_along - least_across)
   }
 
   if low <= high { Span { low, high } } else { none }
@@ -148,20 +177,4 @@ fn levels_at(
 fn rises(slopes: Span, distance_mm: Position) -> (Int, Int) {
   (a, b) = (slopes.low * distance_mm, slopes.high * distance_mm)
   (min(a, b), max(a, b))
-}
-
-spec fn rises_hold(slopes: Span, distance_mm: Position, slope: Int, unit: Int) -> Bool {
-  (least, most) = rises(slopes, distance_mm)
-  least * unit <= slope * distance_mm <= most * unit
-}
-
-pub proof fn rise_is_bounded(slopes: Span, distance_mm: Position, slope: Int, unit: Int) {
-  require unit > 0, slopes.holds(slope, unit)
-  claim rises_hold(slopes, distance_mm, slope, unit)
-
-  prove slopes.low <= slopes.high
-
-  mul_monotonic(slopes.low, slopes.high, distance_mm.abs())
-  mul_monotonic(slopes.low * unit, slope, distance_mm.abs())
-  mul_monotonic(slope, slopes.high * unit, distance_mm.abs())
 }
