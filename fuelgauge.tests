@@ -1,5 +1,5 @@
 import random
-import ./simulator { BoxTank, Condition, Rig }
+import ./simulator { BoxTank, Condition, Plane, Rig }
 
 const wing = BoxTank { length_mm: 1200, width_mm: 600, height_mm: 200 }
 const wing_table = wing.survey(160)
@@ -243,6 +243,33 @@ test "with several bad probes, only those still in use can spoil the quantity" (
       expect found.low_ml <= trial.volume_ml <= found.high_ml
     }
   }
+}
+
+// A surface in sevenths, a batch of avgas in ten thousandths, and a probe with a trace of water.
+type SceneLevel = Int where -500_000 <= it <= 2_000_000
+type Batch = Int where 19_000 <= it <= 19_800
+type ProbeNumber = Int where 0 <= it < 6
+data Scene { level: SceneLevel, pitch: Slope, roll: Slope, batch: Batch, fouled: ProbeNumber }
+
+// The rules in gauge_rules.stet would say nothing if no real probe met their conditions.
+fn Scene.time(self, seed: u32) -> (Gauge, Timings) {
+  spec surface = ExactSurface { level_um: @level, pitch: @pitch, roll: @roll, unit: 7 }
+  tested claim result.0.covers(surface)
+  tested claim every i in 0..6 { result.0.is_sound(result.1, i, surface) == (i != @fouled) }
+  tested claim result.0.sample(result.1, @fouled) is some(sample) and not sample.is_too_low(surface)
+
+  plane = Plane { level_mm: F64(@level) / 7000.0, pitch: F64(@pitch) / 7.0, roll: F64(@roll) / 7.0 }
+  var rig = Rig(six_probes, board, avgas, plane, seed)
+  rig.permittivity = F64(@batch) / 10_000.0
+  rig.conditions[@fouled] = :water(0.5)
+  gauge = wing_gauge() catch _ { panic("the six probes make a gauge") }
+  timings = with ChargeTimer = take rig { gauge.measure() }
+  (gauge, timings)
+}
+
+test "the proofs' idea of a sound probe is the simulator's" (scene: Scene, seed: u32) {
+  (gauge, timings) = scene.time(seed)
+  expect gauge.interpret(timings).outcome is not :no_reading(:probes_disagree)
 }
 
 type Probes = List<Probe> where 3 <= it.size <= max_probes

@@ -87,3 +87,20 @@ test "the largest tank can be surveyed on a grid that misses its shape" {
 
   expect chart.tolerance_ml == max_volume_ml
 }
+
+// The claims' own interpolation, at sevenths, agrees with doing it in floating point.
+fn plain_volume_ml(level: NearLevel, pitch: Pitch, roll: Roll) -> Int {
+  spec exact = ExactSurface { level_um: level * 6, pitch: pitch * 6, roll: roll * 6, unit: 7 }
+  tested claim result - 1 <= small_table().exact_volume_ml(exact) <= result
+
+  (along, across) = ((F64(pitch) * 6.0 / 7.0 + 50.0) / 100.0, F64(roll.abs()) * 6.0 / 280.0)
+  side = 1 + roll.sign()
+  near = F64(half_levels[1]) * (1.0 - across) + F64(half_levels[side]) * across
+  far = F64(half_levels[4]) * (1.0 - across) + F64(half_levels[3 + side]) * across
+  rise = min(F64(level.abs()) * 6.0 / 700_000.0, 1.0)
+  end = if level > 0 { 1000.0 } else { 0.0 }
+  volume = (near * (1.0 - along) + far * along) * (1.0 - rise) + end * rise
+  (volume + 1e-11).to_int() else panic("a volume is finite")
+}
+
+expect plain_volume_ml(70_000, 0, 0) == 880
