@@ -194,6 +194,9 @@ fn Gauge.measure(self) -> Timings uses ChargeTimer {
 
 // A count that's no more than its own error may be no time at all, and can't be divided by.
 fn Gauge.usable_reference(self, timings: Timings) -> u32? {
+  claim (result is not none) == ((timings.reference else 0) > @circuit.jitter_ticks + 1)
+  claim result is none or result == timings.reference
+
   if timings.reference is some(ticks) and ticks > @circuit.error_ticks() { ticks } else { none }
 }
 

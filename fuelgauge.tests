@@ -99,6 +99,11 @@ test "there's no reading without a reference" with ChargeTimer = rig_with(70_000
   expect reading.outcome is :no_reading(:no_reference) and reading.excluded.size == 6
 }
 
+test "a reference that's just past its error is used" with ChargeTimer = rig_with(70_000) {
+  ChargeTimer.time.answer_next(6)
+  expect wing_gauge().read().statuses.all(status => status is not :excluded(:no_reference))
+}
+
 test "a gauge needs three to sixteen probes, with names of their own" {
   many = List.filled_by(17, i => tube_at("{i}", i, i * i))
   expect Gauge(wing_table, many[..each(3, 16)], board, avgas) succeeds
@@ -245,6 +250,8 @@ test "with several bad probes, only those still in use can spoil the quantity" (
   }
 }
 
+const avgas_gauge = wing_gauge()
+
 // A surface in sevenths, a batch of avgas in ten thousandths, and a probe with a trace of water.
 type SceneLevel = Int where -500_000 <= it <= 2_000_000
 type Batch = Int where 19_000 <= it <= 19_800
@@ -252,24 +259,22 @@ type ProbeNumber = Int where 0 <= it < 6
 data Scene { level: SceneLevel, pitch: Slope, roll: Slope, batch: Batch, fouled: ProbeNumber }
 
 // The rules in gauge_rules.stet would say nothing if no real probe met their conditions.
-fn Scene.time(self, seed: u32) -> (Gauge, Timings) {
+fn Scene.time(self, seed: u32) -> Timings {
   spec surface = ExactSurface { level_um: @level, pitch: @pitch, roll: @roll, unit: 7 }
-  tested claim result.0.covers(surface)
-  tested claim every i in 0..6 { result.0.is_sound(result.1, i, surface) == (i != @fouled) }
-  tested claim result.0.sample(result.1, @fouled) is some(sample) and not sample.is_too_low(surface)
+  tested claim avgas_gauge.covers(surface)
+  tested claim every i in 0..6 { avgas_gauge.is_sound(result, i, surface) == (i != @fouled) }
+  tested claim avgas_gauge.sample(result, @fouled) is some(sample)
+    and not sample.is_too_low(surface)
 
   plane = Plane { level_mm: F64(@level) / 7000.0, pitch: F64(@pitch) / 7.0, roll: F64(@roll) / 7.0 }
   var rig = Rig(six_probes, board, avgas, plane, seed)
   rig.permittivity = F64(@batch) / 10_000.0
   rig.conditions[@fouled] = :water(0.5)
-  gauge = wing_gauge() catch _ { panic("the six probes make a gauge") }
-  timings = with ChargeTimer = take rig { gauge.measure() }
-  (gauge, timings)
+  with ChargeTimer = take rig { avgas_gauge.measure() }
 }
 
 test "the proofs' idea of a sound probe is the simulator's" (scene: Scene, seed: u32) {
-  (gauge, timings) = scene.time(seed)
-  expect gauge.interpret(timings).outcome is not :no_reading(:probes_disagree)
+  expect avgas_gauge.interpret(scene.time(seed)).outcome is not :no_reading(:probes_disagree)
 }
 
 type Probes = List<Probe> where 3 <= it.size <= max_probes

@@ -31,10 +31,6 @@ pub fn Envelope.is_empty(self) -> Bool {
   @level_um.is_empty() or @pitch.is_empty() or @roll.is_empty()
 }
 
-pub fn Envelope.has(self, surface: Surface) -> Bool {
-  @level_um.has(surface.level_um) and @pitch.has(surface.pitch) and @roll.has(surface.roll)
-}
-
 pub spec fn Envelope.holds(self, surface: ExactSurface) -> Bool {
   surface.is_in(@level_um, @pitch, @roll)
 }

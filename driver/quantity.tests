@@ -48,6 +48,14 @@ test "there's no quantity if the envelope has no surface that the probes allow" 
   expect estimate(tank, probes, [wet(50_000); 3], allowed) is none
 }
 
+test "gentle slopes narrow the levels from both ends" {
+  (_, probes) = even_tank()
+  heights = heights_of([:excluded(:water), :covered(30_000), :dry(40_000)])
+  (pitches, rolls) = (Span { low: 10, high: 20 }, Span { low: -30, high: 5 })
+  expect levels_at(probes, heights, Span.unknown(), pitches, rolls)
+    == Span { low: 26_000, high: 46_000 }
+}
+
 test "printed bounds are rounded outward" {
   expect "{estimate_from([wet(50_060), wet(50_060), wet(50_060)])}" == "50.1 L (48.5 to 52.6)"
   expect "{estimate_from([wet(50_010), wet(50_010), wet(50_010)])}" == "50.0 L (48.5 to 52.6)"

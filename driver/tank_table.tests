@@ -54,6 +54,24 @@ test "a survey finds how far its table is from the tank" {
   expect chart.tolerance_ml == 669
 }
 
+test "a survey allows for each slope whose steps it can't quarter" {
+  (pitch_step, roll_step) = (each(2, 4), each(3, 8))
+  grid = Grid {
+    ..small_grid,
+    pitches: Axis { first: 0, step: pitch_step, count: 2 },
+    rolls: Axis { first: 0, step: roll_step, count: 3 },
+  }
+
+  // The table is within a milliliter at every sample, which alone makes a tolerance of 4.
+  chart = TankTable.survey(grid, 1000, surface => {
+    half = 400 + 40 * surface.pitch + 8 * surface.roll
+    rise = if surface.level_um < 0 { half } else { 1000 - half }
+    (half * 100_000 + rise * surface.level_um) / 100_000
+  })
+
+  expect chart.tolerance_ml == 4 + 40 * Int(pitch_step == 2) + 8 * Int(roll_step == 3)
+}
+
 type Pitch = Int where -50 <= it <= 50
 type Roll = Int where -40 <= it <= 40
 type NearLevel = Int where -120_000 <= it <= 120_000
