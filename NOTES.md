@@ -15,10 +15,11 @@
 
 ## Other rules
 - A probe that might be dry or covered, within the timer's error and the fuel's range, counts as dry or covered.
+- A probe whose count could mean either dry or covered is left out, as too coarsely timed.
 - If every good probe is dry, the quantity is the lower bound. If none is wet and some are covered, it's halfway between the bounds, so a full tank reads a little under its capacity.
 - Printed figures are in tenths of a liter. One that would round past the capacity is printed as the capacity, to the milliliter, as in `144.060 L`.
 - Water only raises a reading, so a probe that's in range is dropped only for reading too high. If no one probe explains a disagreement, there's no reading.
-- The gauge trusts its fuel type and its table's slopes. The wrong fuel or a steeper strip can give a wrong quantity, no reading, or a sound probe called fouled.
+- The gauge trusts its fuel type, and its table's slopes and tolerance. The wrong fuel or a steeper strip can give a wrong quantity, no reading, or a sound probe called fouled.
 - If the reference can't be timed, there's no reading, and every probe is named as having no reference.
 - Nothing is remembered between readings. There's no damping, and a probe is used again as soon as its fault clears.
 - A gauge's probes have to have different names.

@@ -49,6 +49,8 @@ There's a longer demo: `stet build demo/main.stet -o tmp/demo && tmp/demo`.
 
 Pitch and roll are how far the fuel surface rises along the tank's x and y, in millimeters per meter. The probes measure them, so the gauge needs no attitude input. The bounds allow for the timer's error, the fuel's range, the table's tolerance and any slope that the probes leave open.
 
+**The bounds are only as good as the table's tolerance,** which has to cover its interpolation and up to 2 ml of rounding. `TankTable.new` believes the one that you give. A survey estimates it from samples, so it can miss a feature that lies between them. It's tested on boxes, tapered tanks, tanks with a sump and tanks of two bays. For another shape, check the table against your own volumes.
+
 A reading takes 1 to 3 µs with six probes, and under 50 µs with sixteen (bench/main.stet).
 
 ## Water
@@ -66,19 +68,29 @@ A smaller trace is found only if no flat surface fits that probe and the others,
 | The demo's six | 0.3 mm in two | 34 L | 37.6 L (35.2 to 40.3), and names a sound probe |
 
 ## What's proved
-For any timings at all, if `Gauge.read` returns:
-- The quantity is between its bounds, and the bounds are between empty and the tank's capacity.
-- Every probe whose status is excluded is named with its fault, and no other is.
-- There's a quantity only if three probes are left, and three are never called too few.
-- A quantity comes with a fitted surface exactly when some probe in use is wet.
+The main claims are on `Gauge.read` in fuelgauge.stet, and in gauge_rules.stet.
 
-And for one sound probe, whose timings and fuel are within their stated ranges:
-- It's taken for a depth only if the surface really crosses it, and the heights that it allows include the real one.
-- Its own timing never gets it called fouled or broken. It can still be dropped as too coarsely timed.
+For any timings at all:
+- If your `ChargeTimer` returns, a reading ends, and doesn't panic.
+- The quantity is between its bounds, and the bounds are between empty and the tank's capacity. That still holds once they're rounded for printing, which never narrows the bounds.
+- Each probe's status comes from its own count and the reference's. The cross-check can only change a wet or covered probe to fouled or suspect, and changes nothing if some flat surface within the table's slopes fits them all.
+- Every probe whose status is excluded is named with its fault, and no other is.
+- What an excluded probe read doesn't move the quantity or its bounds, as long as the same probes are excluded. It can change which others are dropped as suspects.
+- There's a quantity only if three probes are left, and three are never called too few.
+- A quantity comes with a fitted surface exactly when some probe in use is wet. Dry and covered probes reach that fit only through the limits that they put on the level and the slopes.
+
+A probe is *sound* if its count is what an ideal tube would give under a flat surface, for some permittivity in the fuel's range and within the circuit's error, and is fine enough to tell dry from covered. For any such surface within the table's slopes, including fractional levels and slopes:
+- **If the probes in use are sound, and the table is within its tolerance, the real volume is between the bounds.** The only other answer is that too few probes are left.
+- A sound probe is taken for a depth only if the surface really crosses it.
+- If every probe is sound, none is left out, and there's a quantity.
+- If just one probe has a trace of water, a sound probe is never called fouled. It can be dropped as a suspect, but only along with the fouled one.
 
 ## What's only tested
-- The bounds have the real volume, and no sound probe is dropped while all are sound. These are tried on random tanks, probes, fuels and slopes, against the simulator.
-- The allowed surfaces and the suspects are exactly those that a slow, exact method finds, and a sound probe isn't dropped in place of the one fouled probe.
-- Dry, covered and excluded probes don't pull on the fit, and what an excluded probe read doesn't move the quantity.
-- The fit and the table are accurate. A surveyed table's tolerance is an estimate from samples, and is tested on boxes.
-- A reading doesn't panic. Some of its range checks are made at run time, and are tried with every size at its limit.
+- A surveyed table is within its tolerance, for the shapes above.
+- The proofs' ideal tube agrees with the simulator's, where water only raises a count. Neither has been compared with a real probe.
+- The bounds aren't needlessly wide, and the fit and the quantity are accurate. The proofs would allow bounds from empty to full.
+- Faults are found: enough water, a short or a broken lead drops a probe. The allowed surfaces and the suspects are exactly those that a slow, exact method finds.
+- The rounded figures are printed with the right digits.
+
+## What's checked at run time
+A size outside its type's range, or a slope outside the table that you pass to `volume_ml`, panics where your code gives it. The simulator isn't proved, and keeps its range checks. A `Rig` panics if its gauge has more probes than it does.
