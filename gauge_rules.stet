@@ -24,8 +24,6 @@ internal proof fn bounds_have_the_real_fuel(gauge: Gauge, timings: Timings, surf
   } by {
     status_is_true(gauge, timings, i, surface)
   }
-
-  prove all_allow(gauge.probes, reading.statuses, surface, no_probe)
 }
 
 // Rule 3. A sound probe that's dry or covered is never taken for a depth, whatever the others read.
@@ -76,10 +74,6 @@ internal proof fn sound_probes_are_all_used(gauge: Gauge, timings: Timings, surf
   } by {
     status_is_true(gauge, timings, i, surface)
   }
-
-  prove all_allow(gauge.probes, sensed, surface, no_probe)
-  prove reading.statuses == sensed
-  prove sensed.count(status => status is :excluded(_)) == 0
 }
 
 // Say that one probe may read too high, and each of the others is sound or fails by its own timing.
@@ -196,9 +190,6 @@ proof fn status_is_true(gauge: Gauge, timings: Timings, i: Size, surface: ExactS
   }
 
   prove surface.is_in(geometry.all_levels, geometry.all_slopes, geometry.all_slopes)
-  quantity.rise_is_bounded(geometry.all_slopes, tube.x_mm, surface.pitch, surface.unit)
-  quantity.rise_is_bounded(geometry.all_slopes, tube.y_mm, surface.roll, surface.unit)
-  mul_monotonic(tube.x_mm.abs() + tube.y_mm.abs(), 20_000, surface.unit)
   prove every fault: Fault { allows(:excluded(fault), tube, surface, false) }
   if gauge.sample(timings, i) is some(sample) and not sample.is_too_low(surface) {
     probe.sound_probe_is_read_truly(sample, surface)

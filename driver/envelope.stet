@@ -156,14 +156,6 @@ pub fn Layout.solve(self, statuses: [Status], pitches: Span, rolls: Span) -> Ver
   }
 
   spans = spans_of(statuses, pitches, rolls)
-  prove every surface: ExactSurface {
-    if surface.is_in(all_levels, pitches, rolls)
-        and all_allow(@probes, statuses, surface, no_probe) {
-      fits(spans, @probes, surface, no_probe)
-    }
-  } by {
-    spans_fit(statuses, pitches, rolls, @probes, surface, no_probe)
-  }
 
   prove every surface: ExactSurface {
     every fouled in 0..statuses.size {
@@ -172,8 +164,6 @@ pub fn Layout.solve(self, statuses: [Status], pitches: Span, rolls: Span) -> Ver
         fits(spans, @probes, surface, first_probe + fouled)
       }
     }
-  } by {
-    spans_fit(statuses, pitches, rolls, @probes, surface, fouled)
   }
 
   @verdict_on(spans)
@@ -203,8 +193,6 @@ fn Layout.verdict_on(self, spans: Spans) -> Verdict {
 
     if sum.low > 0 or sum.high < 0 { return :disagree(@suspects(spans)) }
     for at, term in equation {
-      invariant keeps_surfaces(bounds, spans, @probes)
-
       if term.fact < first_probe {
         proof narrowing_keeps_surfaces(bounds, equation, at, spans, @probes)
         bounds[term.fact] = narrowed(bounds[term.fact], term, sum, spans)
@@ -254,7 +242,6 @@ fn Layout.suspects(self, spans: Spans) -> Suspects {
       }
     } by {
       failure_points_at_raised(equation, spans, @probes, surface, raised)
-      prove has_bit(would_help, raised) and has_bit(facts, raised)
     }
 
     facts &= would_help

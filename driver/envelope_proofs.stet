@@ -63,17 +63,9 @@ proof fn term_is_in_range(
     or term.value(probes, surface) <= term.range(spans).high * surface.unit
 
   (span, value) = (spans[term.fact], value_of(term.fact, probes, surface))
-  prove value <= span.high * surface.unit
   prove term.fact == raised or span.low * surface.unit <= value
-  mul_monotonic(value, span.high * surface.unit, term.weight.abs())
-  if term.fact != raised {
-    mul_monotonic(span.low * surface.unit, value, term.weight.abs())
-  }
 
   mul_monotonic(term.range(spans).low, term.weight * span.low, surface.unit)
-  mul_monotonic(term.range(spans).low, term.weight * span.high, surface.unit)
-  mul_monotonic(term.weight * span.low, term.range(spans).high, surface.unit)
-  mul_monotonic(term.weight * span.high, term.range(spans).high, surface.unit)
 }
 
 // An equation can only fail because of the raised fact, and in the direction that it pushes.
@@ -94,9 +86,6 @@ proof fn failure_points_at_raised(
   term_is_in_range(equation[1], spans, probes, surface, raised)
   term_is_in_range(equation[2], spans, probes, surface, raised)
   term_is_in_range(equation[3], spans, probes, surface, raised)
-  prove sum.low <= sum.high
-  prove sum.low * surface.unit <= 0
-    or any term in equation { term.fact == raised and term.weight > 0 }
   prove sum.high * surface.unit >= 0
     or any term in equation { term.fact == raised and term.weight < 0 }
 }
@@ -154,24 +143,6 @@ proof fn rounding_out_keeps(low: Int, high: Int, weight: Int, value: Int, unit: 
 
   mul_monotonic(low.floor_div(weight) * weight, low, unit)
   mul_monotonic(high, high.ceil_div(weight) * weight, unit)
-}
-
-proof fn spans_fit(
-  statuses: [Status],
-  pitches: Span,
-  rolls: Span,
-  probes: [Probe],
-  surface: ExactSurface,
-  fouled: Int,
-) {
-  require statuses.size <= max_probes
-  require surface.is_in(all_levels, pitches, rolls), all_allow(probes, statuses, surface, fouled)
-  claim fits(
-    spans_of(statuses, pitches, rolls),
-    probes,
-    surface,
-    if fouled < 0 { no_probe } else { first_probe + fouled },
-  )
 }
 
 // The bounds on the level, the pitch and the roll have every surface that fits the spans.
@@ -237,6 +208,4 @@ pub proof fn solve_ignores_faults(
   require a.size <= max_probes, pitches.is_within(all_slopes), rolls.is_within(all_slopes)
   require differ_only_in_faults(a, b)
   claim layout.solve(a, pitches, rolls) == layout.solve(b, pitches, rolls)
-
-  prove spans_of(a, pitches, rolls) == spans_of(b, pitches, rolls)
 }

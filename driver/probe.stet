@@ -137,7 +137,6 @@ fn classify(probe: Probe, fuel: Fuel, measured: Capacitance) -> Status {
 
   low = height_at(probe, least_gain, fuel.highest)
   high = height_at(probe, most_gain, fuel.lowest) + 1
-  prove probe.dry_ff * (fuel.lowest - 1000) <= probe.dry_ff * (fuel.typical() - 1000)
   :wet(height_at(probe, (least_gain + most_gain) / 2, fuel.typical()), Span { low, high })
 }
 

@@ -113,12 +113,9 @@ proof fn gain_is_at_most(probe: Probe, ff: Int, surface: ExactSurface, permittiv
   claim gain <= full / 1000
   claim if gain > 0 { wet > 0 and depth * surface.unit <= wet }
 
-  prove gain * scale(probe, surface) <= full * wet
-  mul_monotonic(wet, probe.length_mm * 1000 * surface.unit, full)
   cancel(gain * 1000, full, probe.length_mm * 1000 * surface.unit)
   if gain > 0 {
     mul_monotonic(depth * full, gain * probe.length_mm * 1_000_000, surface.unit)
-    cancel(depth * surface.unit, wet, full)
   }
 }
 
@@ -139,8 +136,6 @@ proof fn gain_is_at_least(
 
   prove gain * scale(probe, surface) >= full * wet
   cancel(0, gain, scale(probe, surface))
-  mul_monotonic(gain * probe.length_mm * 1_000_000, (depth + 1) * full, surface.unit)
-  cancel(wet, (depth + 1) * surface.unit, full)
   if wet == probe.length_mm * 1000 * surface.unit { cancel(full, gain * 1000, wet) }
 }
 

@@ -148,18 +148,13 @@ fn levels_at(probes: [Probe], heights: Heights, levels: Span, pitches: Span, rol
 
   var low = Int(levels.low), high = Int(levels.high)
   for i, tube in probes {
-    invariant every surface: ExactSurface {
-      if surface.is_in(levels, pitches, rolls) and passes_through(surface, probes, heights) {
-        low * surface.unit <= surface.level_um <= high * surface.unit
-      }
-    }
-
     prove every surface: ExactSurface {
       if surface.is_in(levels, pitches, rolls) {
         rises_hold(pitches, tube.x_mm, surface.pitch, surface.unit)
           and rises_hold(rolls, tube.y_mm, surface.roll, surface.unit)
       }
     } by {
+      // The level is the height at a probe, less the rise to it along each axis.
       rise_is_bounded(pitches, tube.x_mm, surface.pitch, surface.unit)
       rise_is_bounded(rolls, tube.y_mm, surface.roll, surface.unit)
     }

@@ -13,15 +13,9 @@ spec fn rises_hold(slopes: Span, distance_mm: Position, slope: Int, unit: Int) -
   least * unit <= slope * distance_mm <= most * unit
 }
 
-pub proof fn rise_is_bounded(slopes: Span, distance_mm: Position, slope: Int, unit: Int) {
+proof fn rise_is_bounded(slopes: Span, distance_mm: Position, slope: Int, unit: Int) {
   require unit > 0, slopes.holds(slope, unit)
   claim rises_hold(slopes, distance_mm, slope, unit)
-
-  prove slopes.low <= slopes.high
-
-  mul_monotonic(slopes.low, slopes.high, distance_mm.abs())
-  mul_monotonic(slopes.low * unit, slope, distance_mm.abs())
-  mul_monotonic(slope, slopes.high * unit, distance_mm.abs())
 }
 
 pub proof fn estimate_ignores_faults(

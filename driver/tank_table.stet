@@ -346,8 +346,6 @@ fn Grid.blend(self, corners: [Milliliters; 4], pitch_past: Int, roll_past: Int) 
   prove @pitches.step <= 2000 and @rolls.step <= 2000
   near = mix(corners[0], corners[1], roll_past, @rolls.step)
   far = mix(corners[2], corners[3], roll_past, @rolls.step)
-  prove max(near, far) <= max_volume_ml * @rolls.step
-  proof mul_monotonic(max(near, far), max_volume_ml * @rolls.step, @pitches.step)
   mix(near, far, pitch_past, @pitches.step) / (@pitches.step * @rolls.step)
 }
 

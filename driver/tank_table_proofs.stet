@@ -108,8 +108,6 @@ proof fn cell_has_value(axis: Axis, value: Int, unit: Int) {
 proof fn cell_ignores_unit(axis: Axis, value: Int, unit: Int) {
   require unit > 0
   claim axis.exact_cell(value * unit, unit) == axis.exact_cell(value, 1)
-
-  division_ignores_unit(value - axis.first, axis.step, unit)
 }
 
 proof fn entries_rise(tank: TankTable, run: Int, low: Int, high: Int) {
@@ -118,13 +116,7 @@ proof fn entries_rise(tank: TankTable, run: Int, low: Int, high: Int) {
   decreases high - low
   claim tank.entry(run, low) <= tank.entry(run, high)
 
-  if low < high {
-    count = tank.grid.levels_um.count
-    entries_rise(tank, run, low, high - 1)
-    mul_monotonic(run + 1, tank.grid.pitches.count * tank.grid.rolls.count, count)
-    prove (run * count + high) % count == high
-    prove tank.volumes[run * count + high - 1] <= tank.volumes[run * count + high]
-  }
+  if low < high { entries_rise(tank, run, low, high - 1) }
 }
 
 proof fn run_rises(tank: TankTable, run: Int, low: Int, high: Int, unit: Int) {
@@ -138,12 +130,10 @@ proof fn run_rises(tank: TankTable, run: Int, low: Int, high: Int, unit: Int) {
   (k, m) = (levels.exact_cell(from, unit), levels.exact_cell(to, unit))
   cell_has_value(levels, from, unit)
   cell_has_value(levels, to, unit)
-  division_is_monotonic(from - levels.first * unit, to - levels.first * unit, step)
   (from_past, to_past) = (levels.past(k, from, unit), levels.past(m, to, unit))
   (a, b) = (tank.entry(run, k), tank.entry(run, k + 1))
   (c, d) = (tank.entry(run, m), tank.entry(run, m + 1))
   entries_rise(tank, run, k, k + 1)
-  entries_rise(tank, run, m, m + 1)
   if k == m {
     mix_is_between(a, b, step, 0, from_past, to_past)
   } else {
@@ -152,7 +142,6 @@ proof fn run_rises(tank: TankTable, run: Int, low: Int, high: Int, unit: Int) {
     mix_is_monotonic(b, b, c, d, to_past, step)
   }
 
-  prove exact_mix(a, b, from_past, step) <= exact_mix(c, d, to_past, step)
   division_is_monotonic(exact_mix(a, b, from_past, step), exact_mix(c, d, to_past, step), step)
 }
 
@@ -181,7 +170,6 @@ proof fn patch_rises(tank: TankTable, i: Int, j: Int, levels: Span, level: Int, 
   claim tank.patch(i, j, levels.low, 1).is_below(tank.patch(i, j, level, unit))
   claim tank.patch(i, j, level, unit).is_below(tank.patch(i, j, levels.high, 1))
 
-  mul_monotonic(i + 2, tank.grid.pitches.count, tank.grid.rolls.count)
   prove every run in 0..tank.grid.pitches.count * tank.grid.rolls.count {
     tank.along_run(run, levels.low, 1)
       <= tank.along_run(run, level, unit)
@@ -205,17 +193,6 @@ proof fn blend_is_monotonic(
   require pitch_step > 0, roll_step > 0, 0 <= pitch <= pitch_step, 0 <= roll <= roll_step
   require less.is_below(more)
   claim less.at(pitch, pitch_step, roll, roll_step) <= more.at(pitch, pitch_step, roll, roll_step)
-
-  (a, b) = (exact_mix(less.a, less.b, roll, roll_step), exact_mix(less.c, less.d, roll, roll_step))
-  (c, d) = (exact_mix(more.a, more.b, roll, roll_step), exact_mix(more.c, more.d, roll, roll_step))
-  mix_is_monotonic(less.a, less.b, more.a, more.b, roll, roll_step)
-  mix_is_monotonic(less.c, less.d, more.c, more.d, roll, roll_step)
-  mix_is_monotonic(a, b, c, d, pitch, pitch_step)
-  division_is_monotonic(
-    exact_mix(a, b, pitch, pitch_step),
-    exact_mix(c, d, pitch, pitch_step),
-    pitch_step * roll_step,
-  )
 }
 
 proof fn blend_ignores_unit(
@@ -232,11 +209,8 @@ proof fn blend_ignores_unit(
 
   (near, far) =
     (exact_mix(patch.a, patch.b, roll, roll_step), exact_mix(patch.c, patch.d, roll, roll_step))
-  prove exact_mix(patch.a, patch.b, roll * unit, roll_step * unit) == near * unit
-  prove exact_mix(patch.c, patch.d, roll * unit, roll_step * unit) == far * unit
   prove exact_mix(near * unit, far * unit, pitch * unit, pitch_step * unit)
     == exact_mix(near, far, pitch, pitch_step) * (unit * unit)
-  prove (pitch_step * unit) * (roll_step * unit) == (pitch_step * roll_step) * (unit * unit)
   division_ignores_unit(
     exact_mix(near, far, pitch, pitch_step),
     pitch_step * roll_step,
@@ -261,13 +235,6 @@ proof fn blend_is_between_pitches(
     patch.at(pitch, pitch_step, roll, roll_step),
     patch.at(high, pitch_step, roll, roll_step),
   )
-
-  (near, far) =
-    (exact_mix(patch.a, patch.b, roll, roll_step), exact_mix(patch.c, patch.d, roll, roll_step))
-  mix_is_between(near, far, pitch_step, low, pitch, high)
-  mixed = exact_mix(near, far, pitch, pitch_step)
-  division_is_monotonic(exact_mix(near, far, low, pitch_step), mixed, pitch_step * roll_step)
-  division_is_monotonic(mixed, exact_mix(near, far, high, pitch_step), pitch_step * roll_step)
 }
 
 spec fn Patch.flipped(self) -> Patch { Patch { ..self, b: @c, c: @b } }
@@ -301,6 +268,8 @@ proof fn blend_is_between_rolls(
   )
 
   blend_is_between_pitches(patch.flipped(), low, roll, high, roll_step, pitch, pitch_step)
+
+  // A roll is a pitch of the flipped patch.
   blend_can_be_flipped(patch, pitch, pitch_step, low, roll_step)
   blend_can_be_flipped(patch, pitch, pitch_step, roll, roll_step)
   blend_can_be_flipped(patch, pitch, pitch_step, high, roll_step)
