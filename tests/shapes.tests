@@ -1,7 +1,7 @@
 // Surveys and gauges tanks that aren't boxes.
 import random
 import ../fuelgauge {
-  Axis, ChargeTimer, Circuit, Fuel, Gauge, Grid, Length, Probe, Surface, TankTable,
+  Axis, ChargeTimer, Circuit, Fuel, Gauge, Grid, Length, Probe, Surface, TankTable, avgas,
 }
 import ../simulator { BoxTank, Plane, Rig }
 
@@ -33,8 +33,8 @@ fn volume_ml(bays: [Bay], surface: Plane) -> F64 {
 }
 
 // The table's levels run from below every floor to above every roof, at any of the slopes.
-fn survey(bays: [Bay], slopes: Axis, level_steps: Int) -> TankTable {
-  steepest = max(-slopes.first, slopes.last())
+fn survey(bays: [Bay], pitches: Axis, rolls: Axis, level_steps: Int) -> TankTable {
+  steepest = max(max(-pitches.first, pitches.last()), max(-rolls.first, rolls.last()))
   var low = 0, high = 0
   for bay in bays {
     reach = steepest * (bay.x_mm + (bay.length_mm + bay.width_mm).ceil_div(2))
@@ -44,7 +44,7 @@ fn survey(bays: [Bay], slopes: Axis, level_steps: Int) -> TankTable {
 
   levels_um = Axis { first: low, step: (high - low).ceil_div(level_steps), count: level_steps + 1 }
   capacity = bays.sum(bay => bay.length_mm * bay.width_mm * (bay.roof_mm - bay.floor_mm)) / 1000
-  TankTable.survey(Grid { levels_um, pitches: slopes, rolls: slopes }, capacity, surface => {
+  TankTable.survey(Grid { levels_um, pitches, rolls }, capacity, surface => {
     plane = Plane {
       level_mm: F64(surface.level_um) / 1000.0,
       pitch: F64(surface.pitch),
@@ -76,7 +76,8 @@ test "a survey sees a shallow tank that fills within a quarter of a step, above 
     Bay { length_mm: 100, width_mm: 100, floor_mm: -400, roof_mm: 0 },
   ]
 
-  chart = survey(bays, Axis { first: -each(40, 80, 120), step: 120, count: 3 }, each(1, 2))
+  slopes = Axis { first: -each(40, 80, 120), step: 120, count: 3 }
+  chart = survey(bays, slopes, slopes, each(1, 2))
   for level_um in -10_000..50_000 by 1000 {
     error = error_ml(chart, bays, Surface { level_um, pitch: 0, roll: 0 }, 0.0)
     expect error <= F64(chart.tolerance_ml)
@@ -86,11 +87,28 @@ test "a survey sees a shallow tank that fills within a quarter of a step, above 
 test "a survey allows for the slopes between two whole ones" {
   near = Bay { length_mm: 500, width_mm: 500, roof_mm: 50 }
   bays = [near, Bay { ..near, x_mm: 4000 }]
-  chart = survey(bays, Axis { first: 0, step: 1, count: 2 }, 100)
+  slopes = Axis { first: 0, step: 1, count: 2 }
+  chart = survey(bays, slopes, slopes, 100)
   for level_um in -5000..55_000 by 250 {
     error = error_ml(chart, bays, Surface { level_um, pitch: 0, roll: 0 }, 0.5)
     expect error <= F64(chart.tolerance_ml)
   }
+}
+
+// A taildragger sits nose up, so its table's pitches are nearly all on one side of level.
+test "the bounds hold on level ground that's between a survey's samples" {
+  bays = [Bay { length_mm: 2100, width_mm: 500, roof_mm: 60 }]
+  pitches = Axis { first: -30, step: 300, count: 2 }
+  chart = survey(bays, pitches, Axis { first: -80, step: 80, count: 3 }, 18)
+  probes = [(-900, -200), (0, 200), (900, -200)].map(((x_mm, y_mm)) => {
+    Probe { name: "{x_mm}", x_mm, y_mm, bottom_mm: 0, length_mm: 60, dry_ff: 100_000 }
+  })
+
+  circuit = Circuit { reference_ff: 200_000 }
+  rig = Rig(probes, circuit, avgas, Plane { level_mm: 1.0 })
+  reading = with ChargeTimer = take rig { Gauge(chart, probes, circuit, avgas).read() }
+  :quantity(found) = reading.outcome else panic("{reading}")
+  expect found.low_ml <= 1050 <= found.high_ml
 }
 
 type Shape = tapered | sump | two_bays
@@ -116,7 +134,7 @@ fn draw_tank(edit rng: random.Rng, shape: Shape) -> List<Bay> {
 fn draw_table(edit rng: random.Rng, bays: [Bay]) -> TankTable {
   (steps, step) = (1 + rng.below(4), 1 + rng.below([4, 20, 150][rng.below(3)]))
   slopes = Axis { first: -step * steps / 2, step, count: steps + 1 }
-  survey(bays, slopes, 1 + rng.below([4, 24, 100][rng.below(3)]))
+  survey(bays, slopes, slopes, 1 + rng.below([4, 24, 100][rng.below(3)]))
 }
 
 fn draw_on(edit rng: random.Rng, axis: Axis) -> Int {
