@@ -115,7 +115,7 @@ type Shape = tapered | sump | two_bays
 
 fn draw_tank(edit rng: random.Rng, shape: Shape) -> List<Bay> {
   (length_mm, width_mm) = (300 + rng.below(2000), 200 + rng.below(800))
-  main = Bay { length_mm, width_mm, roof_mm: 40 + rng.below(300) }
+  main = Bay { length_mm, width_mm, roof_mm: 10 + rng.below([60, 330][rng.below(2)]) }
   match shape {
     // A wing rises and thins toward its tip.
     :tapered => {
@@ -130,11 +130,16 @@ fn draw_tank(edit rng: random.Rng, shape: Shape) -> List<Bay> {
   }
 }
 
+// Level ground may be anywhere on the axis, and half the time it's in the middle.
+fn draw_slopes(edit rng: random.Rng) -> Axis {
+  (steps, step) = (1 + rng.below(4), 1 + rng.below([4, 20, 150, 250][rng.below(4)]))
+  first = if rng.below(2) == 0 { -step * steps / 2 } else { -rng.below(step * steps + 1) }
+  Axis { first, step, count: steps + 1 }
+}
+
 // The grids go from far too coarse to very fine.
-fn draw_table(edit rng: random.Rng, bays: [Bay]) -> TankTable {
-  (steps, step) = (1 + rng.below(4), 1 + rng.below([4, 20, 150][rng.below(3)]))
-  slopes = Axis { first: -step * steps / 2, step, count: steps + 1 }
-  survey(bays, slopes, slopes, 1 + rng.below([4, 24, 100][rng.below(3)]))
+fn draw_table(edit rng: random.Rng, bays: [Bay], pitches: Axis) -> TankTable {
+  survey(bays, pitches, draw_slopes(edit rng), 1 + rng.below([4, 24, 100][rng.below(3)]))
 }
 
 fn draw_on(edit rng: random.Rng, axis: Axis) -> Int {
@@ -144,7 +149,8 @@ fn draw_on(edit rng: random.Rng, axis: Axis) -> Int {
 test "a table of another shape is within its tolerance" (shape: Shape, seed: u32) {
   var rng = random.new(seed)
   bays = draw_tank(edit rng, shape)
-  chart = draw_table(edit rng, bays)
+  pitches = draw_slopes(edit rng)
+  chart = draw_table(edit rng, bays, pitches)
   for _ in 0..2000 {
     surface = Surface {
       level_um: draw_on(edit rng, chart.grid.levels_um),
@@ -156,11 +162,29 @@ test "a table of another shape is within its tolerance" (shape: Shape, seed: u32
   }
 }
 
+// The volume bends most sharply there, and a drawn surface would hardly ever hit the spot. Samples
+// see least of a bend that's close to one end of a long step.
+test "a table is within its tolerance along each floor and roof" (shape: Shape, seed: u32) {
+  var rng = random.new(seed)
+  bays = draw_tank(edit rng, shape)
+  step = 80 + rng.below(220)
+  first = bays[0].floor_slope - step + rng.below(step / 2) - step / 4
+  chart = draw_table(edit rng, bays, Axis { first, step, count: 3 })
+  for bay in bays {
+    for (height_mm, pitch) in [(bay.floor_mm, bay.floor_slope), (bay.roof_mm, bay.roof_slope)] {
+      if not (first <= pitch < chart.grid.pitches.last()) { continue }
+      surface = Surface { level_um: height_mm * 1000 - pitch * bay.x_mm, pitch, roll: 0 }
+      expect error_ml(chart, bays, surface, 0.0) <= F64(chart.tolerance_ml)
+    }
+  }
+}
+
 // The fuel and the timer are nearly exact, so that their errors don't cover for the table's.
 test "the bounds have the real volume in a tank of another shape" (shape: Shape, seed: u32) {
   var rng = random.new(seed)
   bays = draw_tank(edit rng, shape)
-  chart = draw_table(edit rng, bays)
+  pitches = draw_slopes(edit rng)
+  chart = draw_table(edit rng, bays, pitches)
   probes = List.filled_by(6, i => {
     bay = bays[i % bays.size]
     Probe {
