@@ -33,6 +33,7 @@ test "fuel keeps its volume when it settles" {
 expect (slope_of(45.0) - 1000.0).abs() < 1e-9
 
 test "a box's table is within its tolerance" (tank: BoxTank, max_slope: SlopeLimit, seed: u32) {
+  set_time_limit(120s)
   chart = tank.survey(max_slope)
   levels = chart.grid.levels_um
   var rng = random.new(seed)

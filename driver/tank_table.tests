@@ -54,8 +54,8 @@ test "a survey finds how far its table is from the tank" {
   expect chart.tolerance_ml == 669
 }
 
-test "a survey allows for each slope whose steps it can't quarter" {
-  (pitch_step, roll_step) = (each(2, 4), each(3, 8))
+test "a survey allows for each slope whose steps it can't cut finely enough" {
+  (pitch_step, roll_step, pitch_ml) = (each(2, 4), each(3, 8), each(10, 40))
   grid = Grid {
     ..small_grid,
     pitches: Axis { first: 0, step: pitch_step, count: 2 },
@@ -64,12 +64,14 @@ test "a survey allows for each slope whose steps it can't quarter" {
 
   // The table is within a milliliter at every sample, which alone makes a tolerance of 4.
   chart = TankTable.survey(grid, 1000, surface => {
-    half = 400 + 40 * surface.pitch + 8 * surface.roll
+    half = 400 + pitch_ml * surface.pitch + 8 * surface.roll
     rise = if surface.level_um < 0 { half } else { 1000 - half }
     (half * 100_000 + rise * surface.level_um) / 100_000
   })
 
-  expect chart.tolerance_ml == 4 + 40 * Int(pitch_step == 2) + 8 * Int(roll_step == 3)
+  // 40 ml from one sample to the next is more than a 64th of this tank.
+  is_coarse = pitch_step == 2 or pitch_ml == 40
+  expect chart.tolerance_ml == 4 + pitch_ml * Int(is_coarse) + 8 * Int(roll_step == 3)
 }
 
 type Pitch = Int where -50 <= it <= 50
