@@ -146,6 +146,15 @@ test "there's no reading on a slope that's plainly steeper than the table's" {
     is :no_reading(:probes_disagree)
 }
 
+test "the fitted surface doesn't wet a dry probe" {
+  spar = [tube_at("a", -500, 0), tube_at("b", 0, 10), tube_at("c", 500, 0)]
+  rig = Rig(spar, board, avgas, wing.settle(56_300, -143.0, 152.0))
+  reading = Gauge(wing_table, spar, board, avgas).read_from(rig)
+  fitted = reading.amount().surface else panic("two probes are wet")
+  expect reading.statuses[2] is :dry(_) and reading.shows(56_300)
+  expect fitted.height_um(500, 0) <= reading.statuses[2].span().high
+}
+
 // A tank, its probes, a circuit, a batch of fuel and a slope, all drawn at random.
 data Trial { gauge: Gauge, rig: Rig, volume_ml: Int }
 
