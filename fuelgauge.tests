@@ -215,6 +215,21 @@ test "sound probes are all used, and the bounds have the real volume" (seed: u32
   }
 }
 
+// A Surface has whole slopes, so it may have to miss by what half of one changes across the tank.
+test "every dry or covered probe bounds the fitted surface" (seed: u32) {
+  for trial in trials(seed) {
+    reading = trial.gauge.read_from(trial.rig)
+    fitted = reading.amount().surface else continue
+    var slack_um = 0
+    for tube in trial.gauge.probes { slack_um = max(slack_um, tube.x_mm.abs() + tube.y_mm.abs()) }
+    for i, tube in trial.gauge.probes {
+      height = fitted.height_um(tube.x_mm, tube.y_mm)
+      if reading.statuses[i] is :dry(high) { expect height <= high + slack_um }
+      if reading.statuses[i] is :covered(low) { expect height >= low - slack_um }
+    }
+  }
+}
+
 // Water that passes for fuel excludes nothing, and no gauge could tell it from a sound tank.
 test "a sound probe is never dropped in place of the fouled one" (seed: u32) {
   for i, trial in trials(seed) {

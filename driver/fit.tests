@@ -1,3 +1,4 @@
+import random
 import ./geometry { Height }
 
 const wide = Envelope {
@@ -43,4 +44,51 @@ test "the surface stays in the envelope" {
 
 test "there's no surface without a depth" {
   expect fit_square([:dry(0), :covered(9000), :covered(9000), :dry(0)]) is none
+}
+
+// How far a surface is from the depths, with the slopes' pull, or none if it breaks a limit.
+fn plain_cost(surface: Surface, probes: [Probe], statuses: [Status], allowed: Envelope) -> F64? {
+  if not allowed.level_um.has(surface.level_um) { return none }
+  var cost = pull_mm2 * (F64(surface.pitch) - middle(allowed.pitch)).powi(2)
+  cost += pull_mm2 * (F64(surface.roll) - middle(allowed.roll)).powi(2)
+  for i, tube in probes {
+    height = surface.height_um(tube.x_mm, tube.y_mm)
+    if not statuses[i].span().has(height) { return none }
+    if statuses[i] is :wet(depth, _) { cost += F64(height - depth).powi(2) }
+  }
+
+  cost
+}
+
+test "the fit is as good as any surface that the envelope and the probes allow" (seed: u32) {
+  var rng = random.new(seed)
+  slopes = Span { low: -6, high: 6 }
+  allowed = Envelope { level_um: Span { low: -100, high: 100 }, pitch: slopes, roll: slopes }
+  probes = List.filled_by(3 + rng.below(4), _ => {
+    (x_mm, y_mm) = (rng.below(21) - 10, rng.below(21) - 10)
+    Probe { name: "", x_mm, y_mm, bottom_mm: 0, length_mm: 200, dry_ff: 100_000 }
+  })
+
+  statuses = List.filled_by(probes.size, i => {
+    height = rng.below(241) - 120
+    [wet(height), :dry(height + 60), :covered(height - 60)][if i == 0 { 0 } else { rng.below(3) }]
+  })
+
+  var costs = List<F64>()
+  for level_um in -100..=100 {
+    for pitch in -6..=6 {
+      for roll in -6..=6 {
+        cost =
+          plain_cost(Surface { level_um, pitch, roll }, probes, statuses, allowed) else continue
+        costs.push(cost)
+      }
+    }
+  }
+
+  least = costs.min_by(cost => cost) else return
+  fitted = fit(probes, statuses, allowed) else panic("the first probe is wet")
+
+  // Rounding the best fit to whole numbers can cost this much, with probes so near the origin.
+  rounding = 5.0 + 100.25 * F64(statuses.count(status => status is :wet(_, _)))
+  expect plain_cost(fitted, probes, statuses, allowed) is some(cost) and cost <= least + rounding
 }
