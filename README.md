@@ -63,7 +63,7 @@ A smaller trace is found only if no flat surface fits that probe and the others,
 | Probes | Water | Real fuel | The gauge shows |
 |-|-|-|-|
 | The demo's six | 1.35 mm in one | 4 L | 22.1 L (19.8 to 24.1) |
-| The four above | 1 mm in one | None | 20.2 L (17.3 to 22.4) |
+| The four above | 1 mm in one | None | 20.4 L (17.3 to 22.4) |
 | The demo's six | 1.5 mm in two | 11.4 L | 36.1 L (33.1 to 38.0), and names only one |
 | The demo's six | 0.3 mm in two | 34 L | 37.6 L (35.2 to 40.3), and names a sound probe |
 

@@ -35,6 +35,10 @@ pub spec fn Envelope.holds(self, surface: ExactSurface) -> Bool {
   surface.is_in(@level_um, @pitch, @roll)
 }
 
+pub spec fn Envelope.has(self, surface: Surface) -> Bool {
+  @level_um.has(surface.level_um) and @pitch.has(surface.pitch) and @roll.has(surface.roll)
+}
+
 // The probes that could each explain a disagreement alone, by reading too high.
 pub type Suspects { facts: u32 }
 

@@ -1,7 +1,7 @@
 // Fits a flat surface through the probes that have a depth, by least squares.
-import ./envelope { Envelope }
-import ./geometry { Span, Surface }
-import ./probe { Probe, Status }
+import ./envelope { Envelope, max_probes }
+import ./geometry { Slope, Span, Surface, all_levels }
+import ./probe { Probe, Status, differ_only_in_faults }
 
 // The slopes are drawn toward the envelope's middle about as hard as by two probes 5 mm apart. That
 // settles a slope which the depths leave open, as when they're in a line, and barely moves others.
@@ -27,36 +27,56 @@ inline fn Sums.add(edit self, x: F64, y: F64, z: F64) {
   (@xz, @yz) = (@xz + x * z, @yz + y * z)
 }
 
-// Returns none if no probe has a depth. Dry and covered probes count only through the envelope,
-// which the surface is kept inside.
+// The surface that's nearest the depths, of those in the envelope that the dry and covered probes
+// allow. If none with whole slopes suits them all, it's the one that comes closest. Returns none if
+// no probe has a depth.
 pub fn fit(probes: [Probe], statuses: [Status], allowed: Envelope) -> Surface? {
-  require statuses.size == probes.size, not allowed.is_empty()
+  require statuses.size == probes.size, probes.size <= max_probes, not allowed.is_empty()
   claim (result is not none) == statuses.any(status => status is :wet(_, _))
+  claim if result is some(surface) { allowed.has(surface) }
 
   sums = wet_sums(probes, statuses)
   if sums.count == 0 { return none }
-
-  // These are the normal equations, taken about the probes' centroid.
-  count = F64(sums.count)
-  (x, y, z) = (sums.x / count, sums.y / count, sums.z / count)
-  xx = sums.xx - sums.x * x + pull_mm2
-  xy = sums.xy - sums.x * y
-  yy = sums.yy - sums.y * y + pull_mm2
-  xz = sums.xz - sums.x * z + pull_mm2 * middle(allowed.pitch)
-  yz = sums.yz - sums.y * z + pull_mm2 * middle(allowed.roll)
-
-  determinant = xx * yy - xy * xy
-  pitch = nearest(allowed.pitch, (xz * yy - yz * xy) / determinant)
-  roll = nearest(allowed.roll, (yz * xx - xz * xy) / determinant)
-  Surface { level_um: nearest(allowed.level_um, z - F64(pitch) * x - F64(roll) * y), pitch, roll }
+  fit_within(Squares(sums, allowed), probes, limits_of(statuses), allowed)
 }
 
-// In a given envelope, only the depths decide the surface. It's the same whether another probe is
-// dry, covered or excluded, and whatever that read.
-pub proof fn only_depths_pull(probes: [Probe], a: [Status], b: [Status], allowed: Envelope) {
-  require a.size == probes.size, b.size == probes.size, not allowed.is_empty()
-  require every i in 0..probes.size { depth_of(a[i]) == depth_of(b[i]) }
+fn fit_within(squares: Squares, probes: [Probe], limits: Limits, allowed: Envelope) -> Surface {
+  require probes.size <= max_probes, not allowed.is_empty()
+  claim allowed.has(result)
+
+  free = squares.least_in(allowed)
+  if keeps(free, probes, limits) { free } else { squares.search(probes, limits, allowed) }
+}
+
+// Dry and covered probes don't pull. If the surface that the depths give alone is within their
+// limits, it's the one that's fitted, whatever they read.
+pub proof fn only_depths_pull(probes: [Probe], alone: [Status], all: [Status], allowed: Envelope) {
+  require alone.size == probes.size, all.size == probes.size, probes.size <= max_probes
+  require not allowed.is_empty()
+  require every i in 0..probes.size {
+    if all[i] is :wet(_, _) { alone[i] == all[i] } else { alone[i] is :excluded(_) }
+  }
+
+  claim if fit(probes, alone, allowed) is some(free) and keeps(free, probes, limits_of(all)) {
+    fit(probes, all, allowed) == free
+  }
+
+  only_depths_are_summed(probes, alone, all)
+}
+
+pub proof fn fit_ignores_faults(probes: [Probe], a: [Status], b: [Status], allowed: Envelope) {
+  require a.size == probes.size, probes.size <= max_probes, differ_only_in_faults(a, b)
+  require not allowed.is_empty()
   claim fit(probes, a, allowed) == fit(probes, b, allowed)
+
+  only_depths_are_summed(probes, a, b)
+  prove limits_of(a) == limits_of(b)
+}
+
+proof fn only_depths_are_summed(probes: [Probe], a: [Status], b: [Status]) {
+  require a.size == probes.size, b.size == probes.size
+  require every i in 0..probes.size { depth_of(a[i]) == depth_of(b[i]) }
+  claim identical(wet_sums(probes, a), wet_sums(probes, b))
 
   prove every n in 0..probes.size + 1 {
     identical(wet_sums.given(probes, a).after(n).sums, wet_sums.given(probes, b).after(n).sums)
@@ -79,6 +99,151 @@ fn wet_sums(probes: [Probe], statuses: [Status]) -> Sums {
   }
 
   sums
+}
+
+// The heights that each dry or covered probe allows. Any other probe allows them all.
+type Limits = [Span; max_probes]
+
+const no_limits: Limits = [Span.unknown(); max_probes]
+
+fn limits_of(statuses: [Status]) -> Limits {
+  require statuses.size <= max_probes
+  claim every i in 0..max_probes {
+    result[i]
+      == if i < statuses.size and statuses[i] is :dry(_) | :covered(_) {
+        statuses[i].span()
+      } else {
+        Span.unknown()
+      }
+  }
+
+  var limits = no_limits
+  for i, status in statuses {
+    if status is :dry(_) | :covered(_) { limits[i] = status.span() }
+  }
+
+  limits
+}
+
+fn keeps(surface: Surface, probes: [Probe], limits: Limits) -> Bool {
+  require probes.size <= max_probes
+
+  for i, tube in probes {
+    if not limits[i].has(surface.height_um(tube.x_mm, tube.y_mm)) { return false }
+  }
+
+  true
+}
+
+// The sum of a surface's squared errors. It's least for the one with this pitch and roll through
+// the depths' centroid (x, y, z), and the rest say how it grows from there.
+data Squares {
+  count: F64,
+  x: F64,
+  y: F64,
+  z: F64,
+  pitch: F64,
+  roll: F64,
+  xx: F64,
+  xy: F64,
+  yy: F64,
+}
+
+// Solves the normal equations, taken about the centroid.
+fn Squares.new(sums: Sums, allowed: Envelope) -> Squares {
+  count = F64(sums.count)
+  (x, y, z) = (sums.x / count, sums.y / count, sums.z / count)
+  xx = sums.xx - sums.x * x + pull_mm2
+  xy = sums.xy - sums.x * y
+  yy = sums.yy - sums.y * y + pull_mm2
+  xz = sums.xz - sums.x * z + pull_mm2 * middle(allowed.pitch)
+  yz = sums.yz - sums.y * z + pull_mm2 * middle(allowed.roll)
+
+  determinant = xx * yy - xy * xy
+  (pitch, roll) = ((xz * yy - yz * xy) / determinant, (yz * xx - xz * xy) / determinant)
+  Squares { count, x, y, z, pitch, roll, xx, xy, yy }
+}
+
+fn Squares.best_level(self, pitch: Slope, roll: Slope) -> F64 {
+  @z - F64(pitch) * @x - F64(roll) * @y
+}
+
+fn Squares.least_in(self, allowed: Envelope) -> Surface {
+  require not allowed.is_empty()
+  claim allowed.has(result)
+
+  (pitch, roll) = (nearest(allowed.pitch, @pitch), nearest(allowed.roll, @roll))
+  level = @best_level(pitch, roll)
+  level_um = nearest(allowed.level_um, level)
+
+  // If the envelope stops one of the three, the best values of the others change too.
+  if (F64(pitch), F64(roll), F64(level_um)) != (@pitch.round(), @roll.round(), level.round()) {
+    return @search([], no_limits, allowed)
+  }
+
+  Surface { level_um, pitch, roll }
+}
+
+// Tries every pitch. At each, the gap and the cost are convex in the roll, so it bisects that.
+fn Squares.search(self, probes: [Probe], limits: Limits, allowed: Envelope) -> Surface {
+  require probes.size <= max_probes, not allowed.is_empty()
+  claim allowed.has(result)
+
+  var best = @best_at(allowed.pitch.low, allowed.roll.low, probes, limits, allowed.level_um)
+  for pitch in allowed.pitch.low..=allowed.pitch.high {
+    invariant allowed.has(best.surface)
+
+    var low: Slope = allowed.roll.low, high: Slope = allowed.roll.high
+    while low < high {
+      invariant allowed.roll.low <= low <= high <= allowed.roll.high
+      decreases high - low
+
+      roll = low + (high - low) / 2
+      here = @best_at(pitch, roll, probes, limits, allowed.level_um)
+      next = @best_at(pitch, roll + 1, probes, limits, allowed.level_um)
+      if next.beats(here) { low = roll + 1 } else { high = roll }
+    }
+
+    found = @best_at(pitch, low, probes, limits, allowed.level_um)
+    if found.beats(best) { best = found }
+  }
+
+  best.surface
+}
+
+// The gap is how far the limits are from leaving any level at these slopes, and is usually 0.
+data Candidate { surface: Surface, gap_um: Int, cost: F64 }
+
+fn Candidate.beats(self, other: Candidate) -> Bool {
+  if @gap_um == other.gap_um { @cost < other.cost } else { @gap_um < other.gap_um }
+}
+
+fn Squares.best_at(
+  self,
+  pitch: Slope,
+  roll: Slope,
+  probes: [Probe],
+  limits: Limits,
+  levels: Span,
+) -> Candidate {
+  require probes.size <= max_probes, not levels.is_empty(), levels.is_within(all_levels)
+  claim result.surface.pitch == pitch and result.surface.roll == roll
+  claim levels.has(result.surface.level_um)
+
+  var low = Int(levels.low), high = Int(levels.high)
+  for i, tube in probes {
+    rise = pitch * tube.x_mm + roll * tube.y_mm
+    (low, high) = (max(low, limits[i].low - rise), min(high, limits[i].high - rise))
+  }
+
+  ideal = @best_level(pitch, roll)
+  level = if low <= high { min(max(ideal, F64(low)), F64(high)) } else { F64(low + high) / 2.0 }
+  (up, along, across) = (level - ideal, F64(pitch) - @pitch, F64(roll) - @roll)
+  Candidate {
+    surface: Surface { level_um: nearest(levels, level), pitch, roll },
+    gap_um: max(low - high, 0),
+    cost: @count * up * up + @xx * along * along + (2.0 * @xy * along + @yy * across) * across,
+  }
 }
 
 fn middle(span: Span) -> F64 { F64(span.low + span.high) / 2.0 }

@@ -26,13 +26,14 @@ test "errors that no flat surface could follow are averaged out" {
   expect fit_square(heights.map(height => wet(height))) == sloping
 }
 
-test "only a wet probe pulls on the surface" (height: Height) {
+test "a probe with no depth moves the surface only if that's past its limit" (height: Height) {
   fourth = each(Status.dry(height), :covered(height), :excluded(:water))
-  expect fit_square([wet(48_000), wet(68_000), wet(60_000), fourth]) == sloping
+  fitted = fit_square([wet(48_000), wet(68_000), wet(60_000), fourth])
+  expect (fitted == sloping) == fourth.span().has(40_000)
 }
 
 test "a slope that the depths leave open is the envelope's middle" {
-  expect fit_square([wet(48_000), wet(68_000), :dry(0), :dry(0)])
+  expect fit_square([wet(48_000), wet(68_000), :dry(90_000), :dry(90_000)])
     == Surface { level_um: 46_000, pitch: 50, roll: 20 }
 }
 

@@ -3,7 +3,7 @@
 part quantity_proofs
 
 import ./envelope { Envelope, max_probes }
-import ./fit { fit, only_depths_pull }
+import ./fit { fit, fit_ignores_faults }
 import ./geometry { ExactSurface, Position, Span, Surface }
 import ./probe { Probe, Status, all_allow, differ_only_in_faults, no_probe }
 import ./tank_table { Milliliters, TankTable, Volumes }
@@ -90,7 +90,7 @@ pub fn estimate(
 
   surface = fit(probes, statuses, allowed)
   best_ml = match surface {
-    // The envelope is a box, so a surface in its corner can be one that a probe rules out.
+    // The fit may pass outside a wet probe's span, and the bounds are for surfaces that don't.
     some(fitted) => tank.volume_ml(fitted).clamp(low_ml, high_ml)
     none if statuses.any(status => status is :covered(_)) => (low_ml + high_ml) / 2
 

@@ -30,6 +30,6 @@ pub proof fn estimate_ignores_faults(
   require allowed.roll.is_within(tank.grid.rolls.span())
   claim estimate(tank, probes, a, allowed) == estimate(tank, probes, b, allowed)
 
-  if not allowed.is_empty() { only_depths_pull(probes, a, b, allowed) }
+  if not allowed.is_empty() { fit_ignores_faults(probes, a, b, allowed) }
   prove heights_of(a) == heights_of(b)
 }

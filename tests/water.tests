@@ -51,7 +51,7 @@ test "a trace in one of six probes can lift the lower bound 16 L above the fuel"
 }
 
 test "a trace in one of four probes can make an empty tank read 20 L" {
-  expect "{read(readme_probes, tank.settle(0, 12.0, -19.0), [1.0])}" == "20.2 L (17.3 to 22.4)"
+  expect "{read(readme_probes, tank.settle(0, 12.0, -19.0), [1.0])}" == "20.4 L (17.3 to 22.4)"
 }
 
 test "naming one fouled probe doesn't clear the others" {
