@@ -115,6 +115,13 @@ pub fn Gauge.new(take tank: TankTable, probes: [Probe], circuit: Circuit, fuel: 
       and result.fuel == fuel
   }
 
+  // Any three to sixteen probes will do, if a name can only mean one of them.
+  spec names_differ = every j in 0..probes.size {
+    every i in 0..j { probes[i].name != probes[j].name }
+  }
+
+  claim succeeds == (3 <= probes.size <= 16 and names_differ)
+
   if probes.size < min_probes { fail :too_few }
   if probes.size > max_probes { fail :too_many }
 

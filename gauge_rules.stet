@@ -36,6 +36,16 @@ internal proof fn depths_are_real(gauge: Gauge, timings: Timings, surface: Exact
   if gauge.sample(timings, i) is some(sample) { probe.sound_probe_is_read_truly(sample, surface) }
 }
 
+// Rule 3, after the statuses. They go to the fit as they are, and the quantity is the table's
+// volume under its surface, or the bound that's nearest to that.
+internal proof fn quantity_comes_from_the_fit(gauge: Gauge, timings: Timings) {
+  spec reading = gauge.interpret(timings)
+  claim if reading.outcome is :quantity(found) {
+    gauge.solve(reading.statuses) is :agree(allowed)
+      and quantity.follows_fit(found, gauge.tank, gauge.probes, reading.statuses, allowed)
+  }
+}
+
 // Rule 4. Two readings that exclude the same probes have the same outcome, whatever those read.
 internal proof fn excluded_probes_dont_count(gauge: Gauge, a: Timings, b: Timings) {
   spec first = gauge.interpret(a)

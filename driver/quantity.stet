@@ -27,6 +27,21 @@ pub spec fn bounds_fuel_under(found: Quantity, surface: ExactSurface, tank: Tank
     and min(listed_ml + tank.tolerance_ml, tank.capacity_ml) <= found.high_ml
 }
 
+pub spec fn follows_fit(
+  found: Quantity,
+  tank: TankTable,
+  probes: [Probe],
+  statuses: [Status],
+  allowed: Envelope,
+) -> Bool {
+  require statuses.size == probes.size, probes.size <= max_probes
+
+  if allowed.is_empty() or found.surface != fit(probes, statuses, allowed) { return false }
+  fitted = found.surface else return true
+  tank.grid.covers(fitted.pitch, fitted.roll)
+    and found.best_ml == min(max(tank.volume_ml(fitted), found.low_ml), found.high_ml)
+}
+
 pub Quantity is Shown {
   fn text(self) -> Text {
     spec near = @rounded()
@@ -73,6 +88,8 @@ pub fn estimate(
   claim if result is some(found) {
     (found.surface is not none) == statuses.any(status => status is :wet(_, _))
   }
+
+  claim if result is some(found) { follows_fit(found, tank, probes, statuses, allowed) }
 
   // The bounds have whatever the tank could hold under any surface that the probes allow.
   claim every surface: ExactSurface {

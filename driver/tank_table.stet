@@ -32,6 +32,7 @@ pub fn Axis.last(self) -> Int { @first + (@count - 1) * @step }
 
 pub fn Axis.span(self) -> Span {
   require @last() <= max_level_um
+  claim result.low == @point(0) and result.high == @point(@count - 1)
 
   Span { low: @first, high: @last() }
 }
@@ -84,7 +85,12 @@ pub fn TankTable.new(
   tolerance_ml: Milliliters,
   take volumes: List<Milliliters>,
 ) -> TankTable fails BadTable {
-  claim if succeeds { result.grid == grid }
+  claim if succeeds {
+    result.grid == grid
+      and result.capacity_ml == capacity_ml
+      and result.tolerance_ml == tolerance_ml
+      and result.volumes == old volumes
+  }
 
   if volumes.size != grid.size() { fail :wrong_size(grid.size()) }
   for at, volume in volumes {
