@@ -51,7 +51,11 @@ Pitch and roll are how far the fuel surface rises along the tank's x and y, in m
 
 **The bounds are only as good as the table's tolerance,** which has to cover its interpolation and up to 2 ml of rounding. `TankTable.new` believes the one that you give. A survey estimates it from samples, so it can miss a feature that lies between them. It's tested on boxes, tapered tanks, tanks with a sump and tanks of two bays. For another shape, check the table against your own volumes.
 
-A reading takes 1 to 3 µs with six probes, and under 50 µs with sixteen (bench/main.stet).
+**Make the table cover the steepest slope that you'll use.** A steeper one can pass for water. With the demo's table for 9 degrees, 30.7 L at about 14 degrees on both axes reads 8.6 L (5.1 to 12.1), and a sound probe is called fouled.
+
+With fewer than three wet probes, the slopes are partly a guess, and the quantity can jump within its bounds. On nearly level ground, the demo's gauge shows 136.2 L for 138 L, and then 142.7 L for 136 L.
+
+A reading usually takes a few microseconds with six probes, and under 100 µs with sixteen (bench/main.stet). One whose fit runs into a dry or covered probe can take over ten times as long.
 
 ## Water
 A millimeter of water reads like 80 mm of fuel. Enough of it puts a probe past full, and it's dropped whatever the others read. For the 190 mm probes above, in avgas, 2.5 mm is enough, in any number of them.
@@ -74,10 +78,11 @@ For any timings at all:
 - If your `ChargeTimer` returns, a reading ends, and doesn't panic.
 - The quantity is between its bounds, and the bounds are between empty and the tank's capacity. That still holds once they're rounded for printing, which never narrows the bounds.
 - Each probe's status comes from its own count and the reference's. The cross-check can only change a wet or covered probe to fouled or suspect, and changes nothing if some flat surface within the table's slopes fits them all.
-- Every probe whose status is excluded is named with its fault, and no other is.
+- Every probe whose status is excluded is named with its fault, and no other is. No two probes have the same name.
 - What an excluded probe read doesn't move the quantity or its bounds, as long as the same probes are excluded. It can change which others are dropped as suspects.
 - There's a quantity only if three probes are left, and three are never called too few.
-- A quantity comes with a fitted surface exactly when some probe in use is wet. Dry and covered probes reach that fit only through the limits that they put on the level and the slopes.
+- A quantity comes with a fitted surface exactly when some probe in use is wet. It's then the table's volume under that surface, or the nearest bound.
+- Dry and covered probes only limit that fit. They narrow the ranges of the level and the slopes, and change nothing more if the surface that the depths give in those ranges is within their limits.
 
 A probe is *sound* if its count is what an ideal tube would give under a flat surface, for some permittivity in the fuel's range and within the circuit's error, and is fine enough to tell dry from covered. For any such surface within the table's slopes, including fractional levels and slopes:
 - **If the probes in use are sound, and the table is within its tolerance, the real volume is between the bounds.** The only other answer is that too few probes are left.
@@ -89,6 +94,7 @@ A probe is *sound* if its count is what an ideal tube would give under a flat su
 - A surveyed table is within its tolerance, for the shapes above.
 - The proofs' ideal tube agrees with the simulator's, where water only raises a count. Neither has been compared with a real probe.
 - The bounds aren't needlessly wide, and the fit and the quantity are accurate. The proofs would allow bounds from empty to full.
+- The fitted surface is within every dry or covered probe's limit. Its slopes are whole numbers, so if none of those suit, it can miss by up to a millimeter for each meter from the origin to the farthest probe, along x and y together.
 - Faults are found: enough water, a short or a broken lead drops a probe. The allowed surfaces and the suspects are exactly those that a slow, exact method finds.
 - The rounded figures are printed with the right digits.
 

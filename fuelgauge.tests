@@ -67,6 +67,12 @@ test "an empty tank shows nothing, and a full one could be full" {
   expect full.amount().high_ml == 144_000 and full.amount().low_ml > 120_000
 }
 
+// README.md quotes these figures.
+test "the quantity can jump up, within its bounds, as the first probe is uncovered" {
+  expect "{wing_gauge().read_from(rig_with(138_000, 5.0, 5.0))}" == "136.2 L (128.4 to 144.0)"
+  expect "{wing_gauge().read_from(rig_with(136_000, 5.0, 5.0))}" == "142.7 L (127.1 to 144.0)"
+}
+
 test "every set of failed probes is named, and three good ones are enough" {
   gauge = wing_gauge()
   (condition, fault) = each(

@@ -104,7 +104,7 @@ pub fn TankTable.new(
 }
 
 // Makes a table from a function that gives the real volume under a surface. The tolerance is an
-// estimate, from trying the table on a grid that's at least four times as fine.
+// estimate, from trying the table on a finer grid.
 pub fn TankTable.survey(
   grid: Grid,
   capacity_ml: Milliliters,

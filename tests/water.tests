@@ -63,3 +63,8 @@ test "traces in two probes can get a sound one blamed" {
   reading = read(demo_probes, tank.settle(34_000, -80.0, -140.0), [0.3, 0.3])
   expect "{reading}" == "37.6 L (35.2 to 40.3); front left: fouled by water"
 }
+
+test "a strip that's steeper than the table can pass for water" {
+  reading = read(demo_probes, tank.settle(30_700, -259.0, 231.0), [])
+  expect "{reading}" == "8.6 L (5.1 to 12.1); aft right: fouled by water"
+}
