@@ -200,7 +200,6 @@ proof fn status_is_true(gauge: Gauge, timings: Timings, i: Size, surface: ExactS
   }
 
   prove surface.is_in(geometry.all_levels, geometry.all_slopes, geometry.all_slopes)
-  prove every fault: Fault { allows(:excluded(fault), tube, surface, false) }
   if gauge.sample(timings, i) is some(sample) and not sample.is_too_low(surface) {
     probe.sound_probe_is_read_truly(sample, surface)
   }

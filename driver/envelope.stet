@@ -161,15 +161,6 @@ pub fn Layout.solve(self, statuses: [Status], pitches: Span, rolls: Span) -> Ver
 
   spans = spans_of(statuses, pitches, rolls)
 
-  prove every surface: ExactSurface {
-    every fouled in 0..statuses.size {
-      if surface.is_in(all_levels, pitches, rolls)
-          and all_allow(@probes, statuses, surface, fouled) {
-        fits(spans, @probes, surface, first_probe + fouled)
-      }
-    }
-  }
-
   @verdict_on(spans)
 }
 

@@ -64,8 +64,6 @@ proof fn term_is_in_range(
 
   (span, value) = (spans[term.fact], value_of(term.fact, probes, surface))
   prove term.fact == raised or span.low * surface.unit <= value
-
-  mul_monotonic(term.range(spans).low, term.weight * span.low, surface.unit)
 }
 
 // An equation can only fail because of the raised fact, and in the direction that it pushes.

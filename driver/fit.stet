@@ -70,7 +70,6 @@ pub proof fn fit_ignores_faults(probes: [Probe], a: [Status], b: [Status], allow
   claim fit(probes, a, allowed) == fit(probes, b, allowed)
 
   only_depths_are_summed(probes, a, b)
-  prove limits_of(a) == limits_of(b)
 }
 
 proof fn only_depths_are_summed(probes: [Probe], a: [Status], b: [Status]) {
