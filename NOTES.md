@@ -1,27 +1,35 @@
 # Notes
 
 ## Open questions
-- **Is a dry or covered probe a good one?** Here it is, so a full or an empty tank still gets a reading, with wider bounds. "Too few" is fewer than three, which is what a flat surface takes.
-- **Which fuels, and how well are they known?** SPEC.md gives no figures. The built-in permittivities are typical ones, and not those of a particular aircraft's manual. A caller can give its own.
-- **Should the bounds allow for water that passes for fuel?** Here they don't, so a millimeter of water in one probe can make an empty tank read 20 L, with nothing named (README.md, Water). Allowing for it would lower the lower bound of readings from sound probes too.
-- **Should a strip that's steeper than the table give no reading?** Here the gauge trusts the table's slopes, so it may call a sound probe fouled and show 9 L for 31 L (README.md). It could refuse whenever a steeper flat surface fits every probe. But a trace of water can look just the same, so the demo's gauge would then fail to name about 3 in 100 of the fouled probes that it drops today.
-- **What should the gauge assume of a slope that the probes leave open?** Here it's the middle of what they allow, so the quantity can jump up by 6 L as a nearly full tank drains (README.md). Assuming the gentlest slope would suit level flight better, and steep strips worse.
+- **With a tilt, must it be one and the same other probe that rules out every surface?** Here it needn't be. A probe is fouled if each surface that reaches its least height passes above the greatest height of some other probe, even if that's a different one for different slopes. Comparing only pairs would name fewer probes as fouled, and leave the rest to be dropped as suspects.
 
 ## Rules that always hold
+A tilt is *true* if the real surface's slopes are within it. Rules 1, 3, 4 and 5 hold with any tilt, true or not, and without one.
+
 1. The gauge never shows less than empty or more than the tank holds, and its quantity is between its own bounds.
-2. If the probes in use are sound and the table is within its tolerance, the fuel that's really there is between the bounds, on any slope that the tank table covers.
+2. If the probes in use are sound and the table is within its tolerance, any quantity has the fuel that's really there between its bounds. Without a tilt, that's on any slope that the tank table covers. With a true tilt, it's however steep the strip.
 3. A dry or fully covered probe only bounds the surface. It's never taken for a depth.
-4. Every probe that's left out is named, and what it read doesn't move the quantity, except by deciding which others are left out as suspects.
+4. Every probe that's left out is named, and what it read doesn't move the quantity, except by deciding which others are left out when the probes are compared.
 5. With fewer than three good probes there's no reading.
-6. If every probe is sound, none is left out, on any slope that the tank table covers.
+6. If every probe is sound, none is left out, on any slope that the tank table covers, without a tilt or with a true one.
+7. With a true tilt, a sound probe is never called fouled, however many of the others hold water.
+8. If every probe is sound, and the tilt is true and within the table, the bounds lie within those that the same timings give without a tilt.
 
 ## Other rules
+- A dry or covered probe counts as a good one.
 - A probe that might be dry or covered, within the timer's error and the fuel's range, counts as dry or covered.
 - A probe whose count could mean either dry or covered is left out, as too coarsely timed.
 - If every good probe is dry, the quantity is the lower bound. If none is wet and some are covered, it's halfway between the bounds, so a full tank reads a little under its capacity.
 - Printed figures are in tenths of a liter. One that would round past the capacity is printed as the capacity, to the milliliter, as in `144.060 L`.
-- Water only raises a reading, so a probe that's in range is dropped only for reading too high. If no one probe explains a disagreement, there's no reading.
-- The gauge trusts its fuel type, and its table's slopes and tolerance. The wrong fuel or a steeper strip can give a wrong quantity, no reading, or a sound probe called fouled.
+- Water only raises a reading, so a probe that's in range is dropped only for reading too high. Without a tilt, there's no reading if no one probe explains a disagreement.
+- The gauge trusts its fuel type, its table's tolerance, and the tilt, or without one its table's slopes. The wrong fuel, a wrong tilt or a steeper strip with no tilt can give a wrong quantity, no reading, or a sound probe called fouled.
 - If the reference can't be timed, there's no reading, and every probe is named as having no reference.
-- Nothing is remembered between readings. There's no damping, and a probe is used again as soon as its fault clears.
+- Nothing is remembered between readings, not even a tilt. There's no damping, and a probe is used again as soon as its fault clears.
 - A gauge's probes have to have different names.
+
+With a tilt:
+- Its pitch and roll are any whole numbers, and each may be off by its margin either way, ends included. The margin is from 0 to 1000.
+- If any part of it is outside the table's slopes, there's no reading. A probe whose own count condemns it is still named, but none is judged against the others. A missing reference comes before this reason, and too few probes after it.
+- Only surfaces within it count, for the bounds and for the fit. A slope that the probes leave open is as near to the given one as they allow.
+- Of the probes that their own counts don't condemn, each is "fouled by water" if no surface within the tilt reaches its least height without passing above another's greatest. Their order doesn't matter.
+- If the rest still disagree, each that could alone be the cause is dropped as "may be fouled by water", even if there's just one. If they disagree after that, there's no reading.
