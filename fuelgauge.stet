@@ -21,10 +21,12 @@ import ./driver/tank_table
 pub type Height = geometry.Height
 pub type Length = geometry.Length
 pub type Level = geometry.Level
+pub type Margin = geometry.Margin
 pub type Position = geometry.Position
 pub type Slope = geometry.Slope
 pub type Span = geometry.Span
 pub type Surface = geometry.Surface
+pub type Tilt = geometry.Tilt
 pub type Circuit = probe.Circuit
 pub type Fault = probe.Fault
 pub type Femtofarads = probe.Femtofarads
@@ -64,6 +66,7 @@ pub table NoReading | description: Str {
   no_reference      | "the reference capacitor couldn't be timed"
   too_few_probes    | "too few good probes"
   probes_disagree   | "no flat surface within the table's slopes fits the probes"
+  too_steep         | "the tilt is beyond the table's slopes"
 }
 
 pub type Outcome = quantity(Quantity) | no_reading(NoReading)
@@ -133,12 +136,13 @@ pub fn Gauge.new(take tank: TankTable, probes: [Probe], circuit: Circuit, fuel: 
   Gauge { fuel, tank, probes, circuit, layout: Layout(probes) }
 }
 
-// Times the reference and then each probe, and works out how much fuel there is.
-pub fn Gauge.read(self) -> Reading uses ChargeTimer {
+// Times the reference and then each probe, and works out how much fuel there is. If there's a tilt,
+// it's trusted, and only surfaces within it count.
+pub fn Gauge.read(self, tilt: Tilt? = none) -> Reading uses ChargeTimer {
   // The reading is made from one set of timings. gauge_rules.stet has the rules that follow.
   claim Gauge.measure.calls.size == 1
   claim any Gauge.measure(gauge) returned timings {
-    identical(gauge, self) and result == @interpret(timings)
+    identical(gauge, self) and result == @interpret(timings, tilt)
   }
 
   claim terminates
@@ -171,7 +175,7 @@ pub fn Gauge.read(self) -> Reading uses ChargeTimer {
     @probes.size - result.excluded.size < 3
   }
 
-  @interpret(@measure())
+  @interpret(@measure(), tilt)
 }
 
 // What the timer gave for each channel. The probes aren't timed if the reference is of no use.
@@ -207,30 +211,52 @@ fn Gauge.usable_reference(self, timings: Timings) -> u32? {
   if timings.reference is some(ticks) and ticks > @circuit.error_ticks() { ticks } else { none }
 }
 
-fn Gauge.interpret(self, timings: Timings) -> Reading {
+fn Gauge.interpret(self, timings: Timings, tilt: Tilt?) -> Reading {
   claim never panics
   claim result.statuses.size == @probes.size
   claim result.excluded == exclusions(@probes, result.statuses)
 
   // Each status comes from that probe's own count, unless the cross-check has dropped it.
-  claim @is_fair_cross_check(@sense_all(timings), result.statuses)
+  claim if @usable_reference(timings) is none or @is_too_steep(tilt) {
+    result.statuses == @sense_all(timings)
+  } else {
+    @is_fair_cross_check(@sense_all(timings), result.statuses, tilt)
+  }
 
   // The outcome comes from those statuses alone, and an excluded one has no height.
   claim result.outcome
     == if @usable_reference(timings) is none {
       :no_reading(:no_reference)
+    } else if @is_too_steep(tilt) {
+      :no_reading(:too_steep)
     } else {
-      @conclude(result.statuses, @solve(result.statuses))
+      @conclude(result.statuses, @solve(result.statuses, tilt), tilt)
     }
 
   var statuses = @sense_all(timings)
-  var outcome = Outcome.no_reading(:no_reference)
-  if @usable_reference(timings) is not none {
-    verdict = @cross_check(edit statuses)
-    outcome = @conclude(statuses, verdict)
+  outcome: Outcome = if @usable_reference(timings) is none {
+    :no_reading(:no_reference)
+  } else if @is_too_steep(tilt) {
+    :no_reading(:too_steep)
+  } else {
+    verdict = @cross_check(edit statuses, tilt)
+    @conclude(statuses, verdict, tilt)
   }
 
   Reading { outcome, excluded: exclusions(@probes, statuses), statuses }
+}
+
+fn Gauge.is_too_steep(self, tilt: Tilt?) -> Bool {
+  given = tilt else return false
+  not geometry.is_covered(given, @tank.grid.pitches.span(), @tank.grid.rolls.span())
+}
+
+// The pitches and the rolls that the surface may have.
+fn Gauge.slopes(self, tilt: Tilt?) -> (Span, Span) {
+  require not @is_too_steep(tilt)
+
+  given = tilt else return (@tank.grid.pitches.span(), @tank.grid.rolls.span())
+  geometry.slopes_of(given)
 }
 
 fn Gauge.sense_all(self, timings: Timings) -> List<Status> {
@@ -249,12 +275,12 @@ fn Gauge.sense_all(self, timings: Timings) -> List<Status> {
 
 // A trace of water leaves a probe in range, and shows only against the others. So if they disagree,
 // this excludes every probe that could be the cause, and tries the rest.
-fn Gauge.cross_check(self, edit statuses: [Status]) -> Verdict {
-  require statuses.size == @probes.size
-  claim @is_fair_cross_check(old statuses, statuses)
-  claim result == @solve(statuses)
+fn Gauge.cross_check(self, edit statuses: [Status], tilt: Tilt?) -> Verdict {
+  require statuses.size == @probes.size, not @is_too_steep(tilt)
+  claim @is_fair_cross_check(old statuses, statuses, tilt)
+  claim result == @solve(statuses, tilt)
 
-  verdict = @solve(statuses)
+  verdict = @solve(statuses, tilt)
   :disagree(suspects) = verdict else return verdict
   fault: Fault = if suspects.count() == 1 { :water } else { :suspect }
   for i in 0..statuses.size {
@@ -270,12 +296,12 @@ fn Gauge.cross_check(self, edit statuses: [Status]) -> Verdict {
     if suspects.has(i) and touches_fuel(statuses[i]) { statuses[i] = :excluded(fault) }
   }
 
-  @solve(statuses)
+  @solve(statuses, tilt)
 }
 
-fn Gauge.conclude(self, statuses: [Status], verdict: Verdict) -> Outcome {
-  require statuses.size == @probes.size
-  proved require verdict == @solve(statuses)
+fn Gauge.conclude(self, statuses: [Status], verdict: Verdict, tilt: Tilt?) -> Outcome {
+  require statuses.size == @probes.size, not @is_too_steep(tilt)
+  proved require verdict == @solve(statuses, tilt)
   claim if result is :quantity(found) { found.capacity_ml == @tank.capacity_ml }
   claim if result is :quantity(found) {
     (found.surface is not none) == statuses.any(status => status is :wet(_, _))
@@ -284,7 +310,7 @@ fn Gauge.conclude(self, statuses: [Status], verdict: Verdict) -> Outcome {
   claim (result is :no_reading(:too_few_probes))
     == (statuses.size - statuses.count(status => status is :excluded(_)) < min_probes)
   claim every surface: ExactSurface {
-    if @covers(surface) and all_allow(@probes, statuses, surface, no_probe) {
+    if @expects(surface, tilt) and all_allow(@probes, statuses, surface, no_probe) {
       result is :no_reading(:too_few_probes)
         or (result is :quantity(found) and bounds_fuel_under(found, surface, @tank))
     }
@@ -302,10 +328,11 @@ fn Gauge.conclude(self, statuses: [Status], verdict: Verdict) -> Outcome {
   :no_reading(:probes_disagree)
 }
 
-fn Gauge.solve(self, statuses: [Status]) -> Verdict {
-  require statuses.size == @probes.size
+fn Gauge.solve(self, statuses: [Status], tilt: Tilt?) -> Verdict {
+  require statuses.size == @probes.size, not @is_too_steep(tilt)
 
-  @layout.solve(statuses, @tank.grid.pitches.span(), @tank.grid.rolls.span())
+  (pitches, rolls) = @slopes(tilt)
+  @layout.solve(statuses, pitches, rolls)
 }
 
 fn exclusions(probes: [Probe], statuses: [Status]) -> List<Exclusion> {

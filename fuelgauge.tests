@@ -24,8 +24,8 @@ fn rig_with(volume_ml: Milliliters, pitch: F64 = 0.0, roll: F64 = 0.0, fuel: Fue
   Rig(six_probes, board, fuel, wing.settle(volume_ml, pitch, roll))
 }
 
-fn Gauge.read_from(self, take rig: Rig) -> Reading {
-  with ChargeTimer = take rig { @read() }
+fn Gauge.read_from(self, take rig: Rig, tilt: Tilt? = none) -> Reading {
+  with ChargeTimer = take rig { @read(tilt) }
 }
 
 fn Reading.amount(self) -> Quantity {
@@ -280,6 +280,45 @@ test "with several bad probes, only those still in use can spoil the quantity" (
   }
 }
 
+// A true tilt. The real slopes are often at its very ends, and it's often beyond the table.
+fn Trial.true_tilt(self, edit rng: random.Rng) -> Tilt {
+  margin = [1, 9, 9, 40][rng.below(4)]
+  [pitch, roll] = [@rig.surface.pitch, @rig.surface.roll].map(slope => {
+    (low, high) = (whole(slope.ceil()) - margin, whole(slope.floor()) + margin)
+    whole(draw(edit rng, low, high).round())
+  }) else panic("there are two slopes")
+
+  Tilt { pitch, roll, margin }
+}
+
+fn whole(number: F64) -> Int { number.to_int() else panic("{number} isn't an Int") }
+
+test "a true tilt keeps sound probes and the real volume, and never widens the bounds" (seed: u32) {
+  var rng = random.new(seed)
+  for trial in trials(seed) {
+    tilt = trial.true_tilt(edit rng)
+    reading = trial.gauge.read_from(trial.rig, tilt)
+    expect reading.excluded.is_empty()
+
+    grid = trial.gauge.tank.grid
+    is_covered = grid.covers(tilt.pitch.abs() + tilt.margin, tilt.roll.abs() + tilt.margin)
+    expect (reading.outcome is :no_reading(:too_steep)) == not is_covered
+    if not is_covered { continue }
+
+    (found, without) = (reading.amount(), trial.gauge.read_from(trial.rig).amount())
+    expect without.low_ml <= found.low_ml <= trial.volume_ml <= found.high_ml <= without.high_ml
+    if found.surface is some(fitted) {
+      expect max((fitted.pitch - tilt.pitch).abs(), (fitted.roll - tilt.roll).abs()) <= tilt.margin
+    }
+  }
+}
+
+test "a missing reference comes before a steep tilt" with ChargeTimer = rig_with(70_000) {
+  ChargeTimer.time.answer_next(none)
+  reading = wing_gauge().read(Tilt { pitch: 5000, roll: 0, margin: 9 })
+  expect reading.outcome is :no_reading(:no_reference) and reading.excluded.size == 6
+}
+
 const avgas_gauge = wing_gauge()
 
 // A surface in sevenths, a batch of avgas in ten thousandths, and a probe with a trace of water.
@@ -304,7 +343,7 @@ fn Scene.time(self, seed: u32) -> Timings {
 }
 
 test "the proofs' idea of a sound probe is the simulator's" (scene: Scene, seed: u32) {
-  expect avgas_gauge.interpret(scene.time(seed)).outcome is not :no_reading(:probes_disagree)
+  expect avgas_gauge.interpret(scene.time(seed), none).outcome is not :no_reading(:probes_disagree)
 }
 
 type Probes = List<Probe> where 3 <= it.size <= max_probes
@@ -318,8 +357,15 @@ fn largest_gauge(probes: Probes, circuit: Circuit, fuel: Fuel) -> Gauge {
 }
 
 // Nothing provides the timer, so its counts are generated too.
-test "any counts from any probes give a reading" (probes: Probes, circuit: Circuit, fuel: Fuel) {
-  expect largest_gauge(probes, circuit, fuel).read().statuses.size == probes.size
+test "any counts from any probes give a reading" (
+  probes: Probes,
+  circuit: Circuit,
+  fuel: Fuel,
+  tilt: Tilt,
+) {
+  gauge = largest_gauge(probes, circuit, fuel)
+  expect gauge.read().statuses.size == probes.size
+  expect gauge.read(tilt).statuses.size == probes.size
 }
 
 test "the bounds hold with every size at its limit" {
@@ -340,7 +386,10 @@ test "the bounds hold with every size at its limit" {
   var rig =
     Rig(probes, circuit, fuel, largest.settle(volume, each(-1000.0, 0.0), each(1000.0, 3.5)))
   rig.ticks_per_pf = 39_000.0
-  reading = largest_gauge(probes, circuit, fuel).read_from(rig)
-  expect reading.excluded.is_empty()
-  expect reading.amount().low_ml <= volume <= reading.amount().high_ml
+  gauge = largest_gauge(probes, circuit, fuel)
+  widest = Tilt { pitch: 0, roll: 0, margin: 1000 }
+  for reading in [gauge.read_from(rig), gauge.read_from(rig, widest)] {
+    expect reading.excluded.is_empty()
+    expect reading.amount().low_ml <= volume <= reading.amount().high_ml
+  }
 }

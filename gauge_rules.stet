@@ -4,21 +4,28 @@
 part of fuelgauge
 
 // Rule 2. If the probes in use are sound, the real fuel is between the bounds, whatever the
-// excluded ones read. The only other answer is that too few are left.
-internal proof fn bounds_have_the_real_fuel(gauge: Gauge, timings: Timings, surface: ExactSurface) {
-  require gauge.usable_reference(timings) is not none, gauge.covers(surface)
+// excluded ones read. The only other answer is that too few are left, or that the tilt is too
+// steep.
+internal proof fn bounds_have_the_real_fuel(
+  gauge: Gauge,
+  timings: Timings,
+  tilt: Tilt?,
+  surface: ExactSurface,
+) {
+  require gauge.usable_reference(timings) is not none, gauge.expects(surface, tilt)
 
-  spec reading = gauge.interpret(timings)
+  spec reading = gauge.interpret(timings, tilt)
 
   require every i in 0..gauge.probes.size {
     reading.statuses[i] is :excluded(_) or gauge.is_sound(timings, i, surface)
   }
 
   claim match reading.outcome {
-    :quantity(found) => bounds_fuel_under(found, surface, gauge.tank)
-    :no_reading(reason) => reason is :too_few_probes
+    :quantity(found) => gauge.covers(surface) and bounds_fuel_under(found, surface, gauge.tank)
+    :no_reading(reason) => reason is :too_few_probes | :too_steep
   }
 
+  if gauge.is_too_steep(tilt) { return }
   prove every i in 0..gauge.probes.size {
     allows(reading.statuses[i], gauge.probes[i], surface, false)
   } by {
@@ -27,9 +34,15 @@ internal proof fn bounds_have_the_real_fuel(gauge: Gauge, timings: Timings, surf
 }
 
 // Rule 3. A sound probe that's dry or covered is never taken for a depth, whatever the others read.
-internal proof fn depths_are_real(gauge: Gauge, timings: Timings, surface: ExactSurface, i: Size) {
+internal proof fn depths_are_real(
+  gauge: Gauge,
+  timings: Timings,
+  tilt: Tilt?,
+  surface: ExactSurface,
+  i: Size,
+) {
   require i < gauge.probes.size, gauge.is_sound(timings, i, surface)
-  claim if gauge.interpret(timings).statuses[i] is :wet(_, _) {
+  claim if gauge.interpret(timings, tilt).statuses[i] is :wet(_, _) {
     probe.crosses(surface, gauge.probes[i])
   }
 
@@ -38,18 +51,18 @@ internal proof fn depths_are_real(gauge: Gauge, timings: Timings, surface: Exact
 
 // Rule 3, after the statuses. They go to the fit as they are, and the quantity is the table's
 // volume under its surface, or the bound that's nearest to that.
-internal proof fn quantity_comes_from_the_fit(gauge: Gauge, timings: Timings) {
-  spec reading = gauge.interpret(timings)
+internal proof fn quantity_comes_from_the_fit(gauge: Gauge, timings: Timings, tilt: Tilt?) {
+  spec reading = gauge.interpret(timings, tilt)
   claim if reading.outcome is :quantity(found) {
-    gauge.solve(reading.statuses) is :agree(allowed)
+    gauge.solve(reading.statuses, tilt) is :agree(allowed)
       and quantity.follows_fit(found, gauge.tank, gauge.probes, reading.statuses, allowed)
   }
 }
 
 // Rule 4. Two readings that exclude the same probes have the same outcome, whatever those read.
-internal proof fn excluded_probes_dont_count(gauge: Gauge, a: Timings, b: Timings) {
-  spec first = gauge.interpret(a)
-  spec second = gauge.interpret(b)
+internal proof fn excluded_probes_dont_count(gauge: Gauge, a: Timings, b: Timings, tilt: Tilt?) {
+  spec first = gauge.interpret(a, tilt)
+  spec second = gauge.interpret(b, tilt)
 
   require a.reference == b.reference
   require every i in 0..gauge.probes.size {
@@ -60,22 +73,30 @@ internal proof fn excluded_probes_dont_count(gauge: Gauge, a: Timings, b: Timing
   claim first.outcome == second.outcome
 
   prove probe.differ_only_in_faults(first.statuses, second.statuses)
-  (pitches, rolls) = (gauge.tank.grid.pitches.span(), gauge.tank.grid.rolls.span())
+  if gauge.is_too_steep(tilt) { return }
+  (pitches, rolls) = gauge.slopes(tilt)
   envelope.solve_ignores_faults(gauge.layout, first.statuses, second.statuses, pitches, rolls)
-  if gauge.solve(first.statuses) is :agree(allowed) {
+  if gauge.solve(first.statuses, tilt) is :agree(allowed) {
     quantity.estimate_ignores_faults(
       gauge.tank, gauge.probes, first.statuses, second.statuses, allowed,
     )
   }
 }
 
-// Rule 6. If every probe is sound, none is left out, and there's a quantity.
-internal proof fn sound_probes_are_all_used(gauge: Gauge, timings: Timings, surface: ExactSurface) {
-  require gauge.covers(surface)
+// Rule 6. If every probe is sound, none is left out, and there's a quantity unless the tilt is too
+// steep.
+internal proof fn sound_probes_are_all_used(
+  gauge: Gauge,
+  timings: Timings,
+  tilt: Tilt?,
+  surface: ExactSurface,
+) {
+  require gauge.expects(surface, tilt)
   require every i in 0..gauge.probes.size { gauge.is_sound(timings, i, surface) }
 
-  spec reading = gauge.interpret(timings)
-  claim reading.excluded.is_empty() and reading.outcome is :quantity(_)
+  spec reading = gauge.interpret(timings, tilt)
+  claim reading.excluded.is_empty()
+  claim gauge.is_too_steep(tilt) or reading.outcome is :quantity(_)
 
   prove gauge.is_sound(timings, 0, surface)
   sensed = gauge.sense_all(timings)
@@ -91,11 +112,12 @@ internal proof fn sound_probes_are_all_used(gauge: Gauge, timings: Timings, surf
 internal proof fn lone_trace_is_not_blamed_on_another(
   gauge: Gauge,
   timings: Timings,
+  tilt: Tilt?,
   surface: ExactSurface,
   fouled: Size,
   other: Size,
 ) {
-  require gauge.covers(surface),
+  require gauge.expects(surface, tilt),
     other != fouled,
     other < gauge.probes.size,
     fouled < gauge.probes.size
@@ -107,7 +129,7 @@ internal proof fn lone_trace_is_not_blamed_on_another(
       or gauge.own_status(timings, i) is :excluded(_)
   }
 
-  spec statuses = gauge.interpret(timings).statuses
+  spec statuses = gauge.interpret(timings, tilt).statuses
   claim if statuses[other] is :excluded(fault) {
     fault is :suspect and statuses[fouled] is :excluded(_)
   }
@@ -125,7 +147,26 @@ internal proof fn lone_trace_is_not_blamed_on_another(
   prove touches_fuel(sensed[fouled]) or all_allow(gauge.probes, sensed, surface, no_probe)
 }
 
-spec fn Gauge.is_fair_cross_check(self, before: [Status], after: [Status]) -> Bool {
+// A tilt is too steep just when some part of it is outside the table. Only a missing reference
+// comes before that reason, and no probe is then judged against the others.
+internal proof fn steep_tilt_gives_no_reading(gauge: Gauge, timings: Timings, tilt: Tilt?) {
+  spec grid = gauge.tank.grid
+  spec reading = gauge.interpret(timings, tilt)
+  spec is_beyond = tilt is some(given)
+    and (given.pitch - given.margin < grid.pitches.first
+      or given.pitch + given.margin > grid.pitches.last()
+      or given.roll - given.margin < grid.rolls.first
+      or given.roll + given.margin > grid.rolls.last())
+
+  claim gauge.is_too_steep(tilt) == is_beyond
+  claim (reading.outcome is :no_reading(:too_steep))
+    == (is_beyond and gauge.usable_reference(timings) is not none)
+  claim if is_beyond {
+    every i in 0..gauge.probes.size { reading.statuses[i] == gauge.own_status(timings, i) }
+  }
+}
+
+spec fn Gauge.is_fair_cross_check(self, before: [Status], after: [Status], tilt: Tilt?) -> Bool {
   require before.size == @probes.size, after.size == @probes.size
 
   // All that it may do is to blame water for a probe that reads some fuel.
@@ -135,13 +176,13 @@ spec fn Gauge.is_fair_cross_check(self, before: [Status], after: [Status]) -> Bo
 
   // It drops nothing if any flat surface fits every probe.
   spares_all = every surface: ExactSurface {
-    if @covers(surface) and all_allow(@probes, before, surface, no_probe) { after == before }
+    if @expects(surface, tilt) and all_allow(@probes, before, surface, no_probe) { after == before }
   }
 
   // If one probe's reading too high would explain the rest, no other is blamed in its place.
   spares_others = every surface: ExactSurface {
     every fouled in 0..before.size {
-      if @covers(surface)
+      if @expects(surface, tilt)
           and all_allow(@probes, before, surface, fouled)
           and touches_fuel(before[fouled]) {
         every i in 0..before.size {
@@ -158,6 +199,11 @@ spec fn Gauge.is_fair_cross_check(self, before: [Status], after: [Status]) -> Bo
 
 spec fn Gauge.covers(self, surface: ExactSurface) -> Bool {
   surface.is_in(geometry.all_levels, @tank.grid.pitches.span(), @tank.grid.rolls.span())
+}
+
+// Whether the gauge is right about this surface's slopes. Without a tilt, it goes by its table's.
+spec fn Gauge.expects(self, surface: ExactSurface, tilt: Tilt?) -> Bool {
+  if tilt is some(given) { geometry.is_true(given, surface) } else { @covers(surface) }
 }
 
 // Whether probe i's count is one that the physics allows under this surface, and fine enough to

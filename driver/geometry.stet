@@ -53,3 +53,36 @@ internal spec fn Span.holds(self, value: Int, unit: Int) -> Bool {
 pub spec fn ExactSurface.is_in(self, levels: Span, pitches: Span, rolls: Span) -> Bool {
   levels.holds(@level_um, @unit) and pitches.holds(@pitch, @unit) and rolls.holds(@roll, @unit)
 }
+
+pub type Margin = Int where 0 <= it <= 1000
+
+// The slopes that the aircraft's attitude gives the surface. Each may be off by the margin either
+// way. They aren't Slopes, since a caller can pass on whatever its attitude is.
+pub data Tilt { pitch: Int, roll: Int, margin: Margin }
+
+// Whether the spans have all of the tilt. The margin is on their side, where it can't overflow.
+pub fn is_covered(tilt: Tilt, pitches: Span, rolls: Span) -> Bool {
+  pitches.low + tilt.margin <= tilt.pitch <= pitches.high - tilt.margin
+    and rolls.low + tilt.margin <= tilt.roll <= rolls.high - tilt.margin
+}
+
+// The pitches and the rolls that are within the tilt.
+pub fn slopes_of(tilt: Tilt) -> (Span, Span) {
+  require is_covered(tilt, all_slopes, all_slopes)
+
+  (
+    Span { low: tilt.pitch - tilt.margin, high: tilt.pitch + tilt.margin },
+    Span { low: tilt.roll - tilt.margin, high: tilt.roll + tilt.margin },
+  )
+}
+
+// Whether the tilt has this surface's slopes. Any level will do that a tank could have.
+pub spec fn is_true(tilt: Tilt, surface: ExactSurface) -> Bool {
+  all_levels.holds(surface.level_um, surface.unit)
+    and (tilt.pitch - tilt.margin) * surface.unit
+      <= surface.pitch
+      <= (tilt.pitch + tilt.margin) * surface.unit
+    and (tilt.roll - tilt.margin) * surface.unit
+      <= surface.roll
+      <= (tilt.roll + tilt.margin) * surface.unit
+}

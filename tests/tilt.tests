@@ -1,0 +1,91 @@
+// Readings with the aircraft's tilt, on the 144 L tank.
+import ../fuelgauge {
+  Axis, ChargeTimer, Exclusion, Gauge, Grid, Margin, Milliliters, Probe, Quantity, Reading,
+  TankTable, Tilt, avgas,
+}
+import ../simulator { Condition, Rig }
+import ./wing { chart, circuit, demo_probes, tank }
+
+// The real fuel and slopes. The first probes are in these conditions, and the rest are sound.
+data Scene {
+  probes: List<Probe> = demo_probes,
+  volume_ml: Milliliters,
+  pitch: Int = 0,
+  roll: Int = 0,
+  conditions: List<Condition> = [],
+}
+
+fn Scene.rig(self) -> Rig {
+  var rig = Rig(@probes, circuit, avgas, tank.settle(@volume_ml, F64(@pitch), F64(@roll)))
+  for i, condition in @conditions { rig.conditions[i] = condition }
+  rig
+}
+
+fn Scene.read_with(self, tilt: Tilt?) -> Reading {
+  with ChargeTimer = @rig() { Gauge(chart, @probes, circuit, avgas).read(tilt) }
+}
+
+// Reads with the real slopes, and a margin of 9.
+fn Scene.read(self) -> Reading { @read_with(Tilt { pitch: @pitch, roll: @roll, margin: 9 }) }
+
+fn amount(reading: Reading) -> Quantity {
+  :quantity(found) = reading.outcome else panic("{reading}")
+  found
+}
+
+// Whether the bounds have the real volume, and the quantity is this near to it.
+fn shows(reading: Reading, volume_ml: Int, within_ml: Int = 1000) -> Bool {
+  found = amount(reading)
+  found.low_ml <= volume_ml <= found.high_ml and (found.best_ml - volume_ml).abs() <= within_ml
+}
+
+test "a strip that's steeper than the table gives no reading, and blames no probe" {
+  steep = Scene { volume_ml: 30_700, pitch: -259, roll: 231 }
+  expect "{steep.read()}" == "no reading: the tilt is beyond the table's slopes"
+
+  reading = Scene { ..steep, conditions: List.filled(4, Condition.shorted) }.read()
+  expect reading.outcome is :no_reading(:too_steep)
+  expect reading.excluded
+    == demo_probes[..4].map(tube => Exclusion { name: tube.name, fault: :shorted })
+}
+
+test "a tilt's margin may reach the table's edge, and not pass it" {
+  (along, across) = each((1, 0), (-1, 0), (0, 1), (0, -1))
+  edge = Scene { volume_ml: 60_000, pitch: 151 * along, roll: 151 * across }
+  expect shows(edge.read(), 60_000)
+
+  for slope in [152, 5000, Int.max_value(), Int.min_value() + 1] {
+    tilt = Tilt { pitch: slope * along, roll: slope * across, margin: 9 }
+    expect edge.read_with(tilt).outcome is :no_reading(:too_steep)
+  }
+}
+
+test "the largest tilts are too steep, and don't overflow" {
+  (slope, margin) = (each(Int.min_value(), Int.max_value()), Margin(each(0, 1000)))
+  tilt = each(Tilt { pitch: slope, roll: 0, margin }, Tilt { pitch: 0, roll: slope, margin })
+  expect Scene { volume_ml: 60_000 }.read_with(tilt).outcome is :no_reading(:too_steep)
+}
+
+test "a margin of 0 fixes the slopes" {
+  tilt = Tilt { pitch: 160, roll: -37, margin: 0 }
+  reading = Scene { volume_ml: 60_000, pitch: 160, roll: -37 }.read_with(tilt)
+  expect shows(reading, 60_000)
+  expect amount(reading).surface is some(fitted) and (fitted.pitch, fitted.roll) == (160, -37)
+}
+
+test "each end of a lopsided table limits the tilt" {
+  grid = Grid {
+    levels_um: Axis { first: 0, step: 200_000, count: 2 },
+    pitches: Axis { first: -20, step: 200, count: 2 },
+    rolls: Axis { first: -70, step: 100, count: 2 },
+  }
+
+  lopsided = TankTable(grid, 144_000, 0, [0, 144_000, 0, 144_000, 0, 144_000, 0, 144_000])
+  (pitch, roll) = (each(-12, -11, 171, 172), each(-62, -61, 21, 22))
+  reading = with ChargeTimer = Scene { volume_ml: 60_000 }.rig() {
+    Gauge(lopsided, demo_probes, circuit, avgas).read(Tilt { pitch, roll, margin: 9 })
+  }
+
+  expect (reading.outcome is not :no_reading(:too_steep))
+    == (pitch is -11 | 171 and roll is -61 | 21)
+}
