@@ -78,7 +78,7 @@ internal proof fn excluded_probes_dont_count(gauge: Gauge, a: Timings, b: Timing
   envelope.solve_ignores_faults(gauge.layout, first.statuses, second.statuses, pitches, rolls)
   if gauge.solve(first.statuses, tilt) is :agree(allowed) {
     quantity.estimate_ignores_faults(
-      gauge.tank, gauge.probes, first.statuses, second.statuses, allowed,
+      gauge.tank, gauge.probes, first.statuses, second.statuses, allowed, tilt,
     )
   }
 }

@@ -4,7 +4,7 @@ part quantity_proofs
 
 import ./envelope { Envelope, max_probes }
 import ./fit { fit, fit_ignores_faults }
-import ./geometry { ExactSurface, Position, Span, Surface }
+import ./geometry { ExactSurface, Position, Span, Surface, Tilt }
 import ./probe { Probe, Status, all_allow, differ_only_in_faults, no_probe }
 import ./tank_table { Milliliters, TankTable, Volumes }
 
@@ -80,6 +80,7 @@ pub fn estimate(
   probes: [Probe],
   statuses: [Status],
   allowed: Envelope,
+  tilt: Tilt?,
 ) -> Quantity? {
   require statuses.size == probes.size, probes.size <= max_probes
   require allowed.pitch.is_within(tank.grid.pitches.span())
@@ -99,7 +100,12 @@ pub fn estimate(
   }
 
   if allowed.is_empty() { return none }
-  volumes = try volumes_within(tank, probes, heights_of(statuses), allowed)
+  heights = heights_of(statuses)
+  volumes = try if tilt is none {
+    volumes_within(tank, probes, heights, allowed)
+  } else {
+    volumes_by_pieces(tank, probes, heights, allowed)
+  }
 
   // The table's own error widens the bounds, but not past empty or full.
   high_ml = min(volumes.most_ml + tank.tolerance_ml, tank.capacity_ml)
@@ -150,6 +156,53 @@ fn volumes_within(
   tank.extremes(allowed.pitch, allowed.roll, (pitches, rolls) => {
     levels_at(probes, heights, allowed.level_um, pitches, rolls)
   })
+}
+
+// Within a cell of the table, `volumes_within` pairs every level with every slope, though the
+// probes tie the two together. That would waste much of what a tilt tells, so this cuts the slopes
+// finer.
+fn volumes_by_pieces(
+  tank: TankTable,
+  probes: [Probe],
+  heights: Heights,
+  allowed: Envelope,
+) -> Volumes? {
+  require probes.size <= max_probes, not allowed.is_empty()
+  require allowed.pitch.is_within(tank.grid.pitches.span())
+  require allowed.roll.is_within(tank.grid.rolls.span())
+  claim every surface: ExactSurface {
+    if allowed.holds(surface) and passes_through(surface, probes, heights) {
+      result is some(found) and found.has(tank.exact_volume_ml(surface))
+    }
+  }
+
+  var all: Volumes? = none
+  for i in 0..pieces {
+    for j in 0..pieces {
+      piece = Envelope {
+        ..allowed,
+        pitch: piece_of(allowed.pitch, i),
+        roll: piece_of(allowed.roll, j),
+      }
+
+      found = volumes_within(tank, probes, heights, piece) else continue
+      all = found.joined(all else found)
+    }
+  }
+
+  all
+}
+
+// Each slope is cut into this many. More would take longer, and gain little.
+const pieces = 4
+
+// Neighboring pieces share an end, since a real slope can be between two whole numbers.
+fn piece_of(slopes: Span, index: Int) -> Span {
+  require not slopes.is_empty(), 0 <= index < pieces
+  claim result.is_within(slopes) and not result.is_empty()
+
+  width = slopes.high - slopes.low
+  Span { low: slopes.low + width * index / pieces, high: slopes.low + width * (index + 1) / pieces }
 }
 
 // Those of the levels that every probe allows at one of these slopes, if there are any. Where few

@@ -20,7 +20,7 @@ fn estimate_from(statuses: [Status]) -> Quantity {
   (tank, probes) = even_tank()
   limit = Span { low: -100, high: 100 }
   :agree(allowed) = Layout(probes).solve(statuses, limit, limit) else panic("they disagree")
-  estimate(tank, probes, statuses, allowed) else panic("no surface fits")
+  estimate(tank, probes, statuses, allowed, none) else panic("no surface fits")
 }
 
 fn wet(height: Height) -> Status {
@@ -45,7 +45,8 @@ test "there's no quantity if the envelope has no surface that the probes allow" 
   (tank, probes) = even_tank()
   level = Span { low: 0, high: 0 }
   allowed = Envelope { level_um: level, pitch: each(level, Span { low: 1, high: 0 }), roll: level }
-  expect estimate(tank, probes, [wet(50_000); 3], allowed) is none
+  tilt: Tilt? = each(none, Tilt { pitch: 0, roll: 0, margin: 1 })
+  expect estimate(tank, probes, [wet(50_000); 3], allowed, tilt) is none
 }
 
 test "gentle slopes narrow the levels from both ends" {
@@ -94,4 +95,12 @@ test "the printed figures read back in order, and within the tank" (
   [best, low, high] = figures else panic("there should be three figures")
   expect 0 <= low <= best <= high <= capacity_ml
   expect low <= low_ml and high_ml <= high and (best - best_ml).abs() <= 50
+}
+
+test "the pieces of a span meet, and reach both its ends" {
+  slopes = Span { low: -7, high: each(-7, -6, -4, 11, 1000) }
+  expect piece_of(slopes, 0).low == slopes.low and piece_of(slopes, pieces - 1).high == slopes.high
+  for i in 1..pieces {
+    expect piece_of(slopes, i).low == piece_of(slopes, i - 1).high
+  }
 }

@@ -24,11 +24,12 @@ pub proof fn estimate_ignores_faults(
   a: [Status],
   b: [Status],
   allowed: Envelope,
+  tilt: Tilt?,
 ) {
   require a.size == probes.size, probes.size <= max_probes, differ_only_in_faults(a, b)
   require allowed.pitch.is_within(tank.grid.pitches.span())
   require allowed.roll.is_within(tank.grid.rolls.span())
-  claim estimate(tank, probes, a, allowed) == estimate(tank, probes, b, allowed)
+  claim estimate(tank, probes, a, allowed, tilt) == estimate(tank, probes, b, allowed, tilt)
 
   if not allowed.is_empty() { fit_ignores_faults(probes, a, b, allowed) }
   prove heights_of(a) == heights_of(b)

@@ -227,6 +227,10 @@ internal data Volumes { least_ml: Milliliters, most_ml: Milliliters }
 
 internal spec fn Volumes.has(self, volume_ml: Int) -> Bool { @least_ml <= volume_ml <= @most_ml }
 
+internal fn Volumes.joined(self, other: Volumes) -> Volumes {
+  Volumes { least_ml: min(@least_ml, other.least_ml), most_ml: max(@most_ml, other.most_ml) }
+}
+
 // The least and the most that the table gives over a range of slopes. It takes the slopes one cell
 // of the grid at a time, and asks levels_at which levels go with those pitches and rolls. It
 // returns none if no level goes with any.

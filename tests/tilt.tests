@@ -39,6 +39,14 @@ fn shows(reading: Reading, volume_ml: Int, within_ml: Int = 1000) -> Bool {
   found.low_ml <= volume_ml <= found.high_ml and (found.best_ml - volume_ml).abs() <= within_ml
 }
 
+test "a tilt narrows a low tank's bounds" {
+  low = Scene { volume_ml: 10_000, pitch: -140, roll: 52 }
+  (reading, without) = (low.read(), amount(low.read_with(none)))
+  expect reading.excluded.is_empty() and shows(reading, 10_000, 1500)
+  expect amount(reading).high_ml - amount(reading).low_ml <= 8000
+  expect 14_500 <= without.high_ml - without.low_ml <= 15_500
+}
+
 test "a strip that's steeper than the table gives no reading, and blames no probe" {
   steep = Scene { volume_ml: 30_700, pitch: -259, roll: 231 }
   expect "{steep.read()}" == "no reading: the tilt is beyond the table's slopes"
