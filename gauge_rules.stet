@@ -55,7 +55,7 @@ internal proof fn quantity_comes_from_the_fit(gauge: Gauge, timings: Timings, ti
   spec reading = gauge.interpret(timings, tilt)
   claim if reading.outcome is :quantity(found) {
     gauge.solve(reading.statuses, tilt) is :agree(allowed)
-      and quantity.follows_fit(found, gauge.tank, gauge.probes, reading.statuses, allowed)
+      and quantity.follows_fit(found, gauge.tank, gauge.probes, reading.statuses, allowed, tilt)
   }
 }
 

@@ -1,10 +1,11 @@
 // Fits a flat surface through the probes that have a depth, by least squares.
 import ./envelope { Envelope, max_probes }
-import ./geometry { Slope, Span, Surface, all_levels }
+import ./geometry { Slope, Span, Surface, Tilt, all_levels }
 import ./probe { Probe, Status, differ_only_in_faults }
 
-// The slopes are drawn toward the envelope's middle about as hard as by two probes 5 mm apart. That
-// settles a slope which the depths leave open, as when they're in a line, and barely moves others.
+// The slopes are drawn toward the tilt, or else the envelope's middle, about as hard as by two
+// probes 5 mm apart. That settles a slope which the depths leave open, as when they're in a line,
+// and barely moves others.
 const pull_mm2 = 10.0
 
 // Sums over the wet probes, of positions in millimeters and heights (z) in micrometers.
@@ -18,10 +19,14 @@ data Sums {
   yy: F64 = 0.0,
   xz: F64 = 0.0,
   yz: F64 = 0.0,
+
+  // The squares of how far each height may be off.
+  doubt: F64 = 0.0,
 }
 
-inline fn Sums.add(edit self, x: F64, y: F64, z: F64) {
+inline fn Sums.add(edit self, x: F64, y: F64, z: F64, doubt: F64) {
   @count += 1
+  @doubt += doubt * doubt
   (@x, @y, @z) = (@x + x, @y + y, @z + z)
   (@xx, @xy, @yy) = (@xx + x * x, @xy + x * y, @yy + y * y)
   (@xz, @yz) = (@xz + x * z, @yz + y * z)
@@ -30,14 +35,14 @@ inline fn Sums.add(edit self, x: F64, y: F64, z: F64) {
 // The surface that's nearest the depths, of those in the envelope that the dry and covered probes
 // allow. If none with whole slopes suits them all, it's the one that comes closest. Returns none if
 // no probe has a depth.
-pub fn fit(probes: [Probe], statuses: [Status], allowed: Envelope) -> Surface? {
+pub fn fit(probes: [Probe], statuses: [Status], allowed: Envelope, tilt: Tilt?) -> Surface? {
   require statuses.size == probes.size, probes.size <= max_probes, not allowed.is_empty()
   claim (result is not none) == statuses.any(status => status is :wet(_, _))
   claim if result is some(surface) { allowed.has(surface) }
 
   sums = wet_sums(probes, statuses)
   if sums.count == 0 { return none }
-  fit_within(Squares(sums, allowed), probes, limits_of(statuses), allowed)
+  fit_within(Squares(sums, allowed, tilt), probes, limits_of(statuses), allowed)
 }
 
 fn fit_within(squares: Squares, probes: [Probe], limits: Limits, allowed: Envelope) -> Surface {
@@ -50,24 +55,36 @@ fn fit_within(squares: Squares, probes: [Probe], limits: Limits, allowed: Envelo
 
 // Dry and covered probes don't pull. If the surface that the depths give alone is within their
 // limits, it's the one that's fitted, whatever they read.
-pub proof fn only_depths_pull(probes: [Probe], alone: [Status], all: [Status], allowed: Envelope) {
+pub proof fn only_depths_pull(
+  probes: [Probe],
+  alone: [Status],
+  all: [Status],
+  allowed: Envelope,
+  tilt: Tilt?,
+) {
   require alone.size == probes.size, all.size == probes.size, probes.size <= max_probes
   require not allowed.is_empty()
   require every i in 0..probes.size {
     if all[i] is :wet(_, _) { alone[i] == all[i] } else { alone[i] is :excluded(_) }
   }
 
-  claim if fit(probes, alone, allowed) is some(free) and keeps(free, probes, limits_of(all)) {
-    fit(probes, all, allowed) == free
+  claim if fit(probes, alone, allowed, tilt) is some(free) and keeps(free, probes, limits_of(all)) {
+    fit(probes, all, allowed, tilt) == free
   }
 
   only_depths_are_summed(probes, alone, all)
 }
 
-pub proof fn fit_ignores_faults(probes: [Probe], a: [Status], b: [Status], allowed: Envelope) {
+pub proof fn fit_ignores_faults(
+  probes: [Probe],
+  a: [Status],
+  b: [Status],
+  allowed: Envelope,
+  tilt: Tilt?,
+) {
   require a.size == probes.size, probes.size <= max_probes, differ_only_in_faults(a, b)
   require not allowed.is_empty()
-  claim fit(probes, a, allowed) == fit(probes, b, allowed)
+  claim fit(probes, a, allowed, tilt) == fit(probes, b, allowed, tilt)
 
   only_depths_are_summed(probes, a, b)
 }
@@ -82,8 +99,8 @@ proof fn only_depths_are_summed(probes: [Probe], a: [Status], b: [Status]) {
   }
 }
 
-spec fn depth_of(status: Status) -> Int? {
-  if status is :wet(height, _) { height } else { none }
+spec fn depth_of(status: Status) -> Status? {
+  if status is :wet(_, _) { status } else { none }
 }
 
 fn wet_sums(probes: [Probe], statuses: [Status]) -> Sums {
@@ -92,8 +109,13 @@ fn wet_sums(probes: [Probe], statuses: [Status]) -> Sums {
 
   var sums = Sums {}
   for i, status in statuses {
-    if status is :wet(height, _) {
-      sums.add(F64(probes[i].x_mm), F64(probes[i].y_mm), F64(height))
+    if status is :wet(height, span) {
+      sums.add(
+        F64(probes[i].x_mm),
+        F64(probes[i].y_mm),
+        F64(height),
+        F64(span.high - span.low) / 2.0,
+      )
     }
   }
 
@@ -146,21 +168,33 @@ data Squares {
   xx: F64,
   xy: F64,
   yy: F64,
+
+  // With a tilt, errors up to this much don't count, and the slopes' pull decides.
+  leeway: F64?,
 }
 
 // Solves the normal equations, taken about the centroid.
-fn Squares.new(sums: Sums, allowed: Envelope) -> Squares {
+fn Squares.new(sums: Sums, allowed: Envelope, tilt: Tilt?) -> Squares {
+  (likely_pitch, likely_roll) = match tilt {
+    some(given) => (F64(given.pitch), F64(given.roll))
+    none => (middle(allowed.pitch), middle(allowed.roll))
+  }
+
   count = F64(sums.count)
   (x, y, z) = (sums.x / count, sums.y / count, sums.z / count)
   xx = sums.xx - sums.x * x + pull_mm2
   xy = sums.xy - sums.x * y
   yy = sums.yy - sums.y * y + pull_mm2
-  xz = sums.xz - sums.x * z + pull_mm2 * middle(allowed.pitch)
-  yz = sums.yz - sums.y * z + pull_mm2 * middle(allowed.roll)
+  xz = sums.xz - sums.x * z + pull_mm2 * likely_pitch
+  yz = sums.yz - sums.y * z + pull_mm2 * likely_roll
 
   determinant = xx * yy - xy * xy
   (pitch, roll) = ((xz * yy - yz * xy) / determinant, (yz * xx - xz * xy) / determinant)
-  Squares { count, x, y, z, pitch, roll, xx, xy, yy }
+
+  // The depths are in doubt, and whole slopes can be half of one from the best. Both outweigh the
+  // pull, so a search would go far from the tilt just to make them smaller.
+  leeway = tilt.map(_ => sums.doubt + (xx + 2.0 * xy.abs() + yy) / 4.0)
+  Squares { count, x, y, z, pitch, roll, xx, xy, yy, leeway }
 }
 
 fn Squares.best_level(self, pitch: Slope, roll: Slope) -> F64 {
@@ -238,10 +272,15 @@ fn Squares.best_at(
   ideal = @best_level(pitch, roll)
   level = if low <= high { min(max(ideal, F64(low)), F64(high)) } else { F64(low + high) / 2.0 }
   (up, along, across) = (level - ideal, F64(pitch) - @pitch, F64(roll) - @roll)
+  var cost = @count * up * up + @xx * along * along + (2.0 * @xy * along + @yy * across) * across
+  if @leeway is some(leeway) {
+    cost = max(cost, leeway + pull_mm2 * (along * along + across * across))
+  }
+
   Candidate {
     surface: Surface { level_um: nearest(levels, level), pitch, roll },
     gap_um: max(low - high, 0),
-    cost: @count * up * up + @xx * along * along + (2.0 * @xy * along + @yy * across) * across,
+    cost,
   }
 }
 

@@ -10,12 +10,12 @@ const wide = Envelope {
 fn wet(height: Height) -> Status { :wet(height, Span.unknown()) }
 
 // The square is off to one side of the origin.
-fn fit_square(statuses: [Status], allowed: Envelope = wide) -> Surface? {
+fn fit_square(statuses: [Status], allowed: Envelope = wide, tilt: Tilt? = none) -> Surface? {
   probes = [(0, 100), (400, 100), (400, 500), (0, 500)].map(((x_mm, y_mm)) => {
     Probe { name: "", x_mm, y_mm, bottom_mm: 0, length_mm: 200, dry_ff: 100_000 }
   })
 
-  fit(probes, statuses, allowed)
+  fit(probes, statuses, allowed, tilt)
 }
 
 const sloping = Surface { level_um: 50_000, pitch: 50, roll: -20 }
@@ -35,6 +35,38 @@ test "a probe with no depth moves the surface only if that's past its limit" (he
 test "a slope that the depths leave open is the envelope's middle" {
   expect fit_square([wet(48_000), wet(68_000), :dry(90_000), :dry(90_000)])
     == Surface { level_um: 46_000, pitch: 50, roll: 20 }
+}
+
+fn near(height: Height, error: Int = 10) -> Status {
+  :wet(height, Span { low: height - error, high: height + error })
+}
+
+test "with a tilt, a slope that the depths leave open is the given one" {
+  tilt = Tilt { pitch: 30, roll: -45, margin: 15 }
+  expect fit_square([near(48_000), :dry(90_000), :dry(90_000), :dry(90_000)], wide, tilt)
+    == Surface { level_um: 52_500, pitch: 30, roll: -45 }
+  expect fit_square([near(48_000), near(64_000), :dry(90_000), :dry(90_000)], wide, tilt)
+    == Surface { level_um: 52_500, pitch: 40, roll: -45 }
+}
+
+test "a dry probe moves an open slope from the tilt, but only as far as it must" {
+  tilt = Tilt { pitch: 0, roll: 0, margin: 50 }
+  for (error, roll) in [(10, -10), (2000, -5), (4000, 0)] {
+    statuses = [near(48_000, error), :dry(90_000), :dry(90_000), :dry(44_000)]
+    expect fit_square(statuses, wide, tilt)
+      == Surface { level_um: 44_000 - 500 * roll, pitch: 0, roll }
+  }
+}
+
+test "an open slope doesn't leave the tilt for one that rounds better" {
+  probes = [(0, 0), (1000, 100), (0, 500)].map(((x_mm, y_mm)) => {
+    Probe { name: "", x_mm, y_mm, bottom_mm: 0, length_mm: 200, dry_ff: 100_000 }
+  })
+
+  // The depths would be met exactly by a pitch of 1 and a roll of -10.
+  tilt = Tilt { pitch: 0, roll: 0, margin: 50 }
+  expect fit(probes, [near(9000), near(9000), :dry(7200)], wide, tilt) is some(fitted)
+    and (fitted.pitch, fitted.roll) == (0, -4)
 }
 
 test "the surface stays in the envelope" {
@@ -87,7 +119,7 @@ test "the fit is as good as any surface that the envelope and the probes allow" 
   }
 
   least = costs.min_by(cost => cost) else return
-  fitted = fit(probes, statuses, allowed) else panic("the first probe is wet")
+  fitted = fit(probes, statuses, allowed, none) else panic("the first probe is wet")
 
   // Rounding the best fit to whole numbers can cost this much, with probes so near the origin.
   rounding = 5.0 + 100.25 * F64(statuses.count(status => status is :wet(_, _)))

@@ -33,10 +33,11 @@ pub spec fn follows_fit(
   probes: [Probe],
   statuses: [Status],
   allowed: Envelope,
+  tilt: Tilt?,
 ) -> Bool {
   require statuses.size == probes.size, probes.size <= max_probes
 
-  if allowed.is_empty() or found.surface != fit(probes, statuses, allowed) { return false }
+  if allowed.is_empty() or found.surface != fit(probes, statuses, allowed, tilt) { return false }
   fitted = found.surface else return true
   tank.grid.covers(fitted.pitch, fitted.roll)
     and found.best_ml == min(max(tank.volume_ml(fitted), found.low_ml), found.high_ml)
@@ -90,7 +91,7 @@ pub fn estimate(
     (found.surface is not none) == statuses.any(status => status is :wet(_, _))
   }
 
-  claim if result is some(found) { follows_fit(found, tank, probes, statuses, allowed) }
+  claim if result is some(found) { follows_fit(found, tank, probes, statuses, allowed, tilt) }
 
   // The bounds have whatever the tank could hold under any surface that the probes allow.
   claim every surface: ExactSurface {
@@ -111,7 +112,7 @@ pub fn estimate(
   high_ml = min(volumes.most_ml + tank.tolerance_ml, tank.capacity_ml)
   low_ml = (volumes.least_ml - tank.tolerance_ml).clamp(0, high_ml)
 
-  surface = fit(probes, statuses, allowed)
+  surface = fit(probes, statuses, allowed, tilt)
   best_ml = match surface {
     // The fit may pass outside a wet probe's span, and the bounds are for surfaces that don't.
     some(fitted) => tank.volume_ml(fitted).clamp(low_ml, high_ml)

@@ -31,6 +31,6 @@ pub proof fn estimate_ignores_faults(
   require allowed.roll.is_within(tank.grid.rolls.span())
   claim estimate(tank, probes, a, allowed, tilt) == estimate(tank, probes, b, allowed, tilt)
 
-  if not allowed.is_empty() { fit_ignores_faults(probes, a, b, allowed) }
+  if not allowed.is_empty() { fit_ignores_faults(probes, a, b, allowed, tilt) }
   prove heights_of(a) == heights_of(b)
 }

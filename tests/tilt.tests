@@ -47,6 +47,12 @@ test "a tilt narrows a low tank's bounds" {
   expect 14_500 <= without.high_ml - without.low_ml <= 15_500
 }
 
+test "a nearly full tank doesn't jump up" {
+  high = Scene { volume_ml: 136_000, pitch: 5, roll: 5 }
+  expect shows(high.read(), 136_000, 2000)
+  expect (amount(high.read_with(none)).best_ml - 142_700).abs() <= 100
+}
+
 test "a strip that's steeper than the table gives no reading, and blames no probe" {
   steep = Scene { volume_ml: 30_700, pitch: -259, roll: 231 }
   expect "{steep.read()}" == "no reading: the tilt is beyond the table's slopes"
