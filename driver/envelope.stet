@@ -9,7 +9,7 @@
 part envelope_proofs
 
 import ./geometry { ExactSurface, Span, Surface, all_levels, all_slopes }
-import ./probe { Probe, Status, all_allow, differ_only_in_faults, no_probe }
+import ./probe { Probe, Status, all_allow, allows, differ_only_in_faults, no_probe, none_reads_low }
 
 // The equations grow as the fourth power of this. There are 3,876 for 16 probes.
 pub const max_probes = 16
@@ -39,16 +39,16 @@ pub spec fn Envelope.has(self, surface: Surface) -> Bool {
   @level_um.has(surface.level_um) and @pitch.has(surface.pitch) and @roll.has(surface.roll)
 }
 
-// The probes that could each explain a disagreement alone, by reading too high.
-pub type Suspects { facts: u32 }
+// Some of a layout's probes, by their numbers.
+pub type ProbeSet { facts: u32 }
 
-pub fn Suspects.has(self, probe: Size) -> Bool {
+pub fn ProbeSet.has(self, probe: Size) -> Bool {
   require probe < max_probes
 
   (@facts >> (first_probe + probe)) & 1 == 1
 }
 
-pub fn Suspects.count(self) -> Int {
+pub fn ProbeSet.count(self) -> Int {
   claim every b in 0..max_probes {
     every a in 0..max_probes {
       if a != b and @has(a) and @has(b) { result > 1 }
@@ -58,7 +58,9 @@ pub fn Suspects.count(self) -> Int {
   (@facts >> first_probe).count_ones()
 }
 
-pub type Verdict = agree(Envelope) | disagree(Suspects)
+// A disagreement has the suspects: the probes that could each explain it alone, by reading too
+// high.
+pub type Verdict = agree(Envelope) | disagree(ProbeSet)
 
 // A weight is at most twice the area of a triangle of probes, in square millimeters.
 type Weight = Int where -600_000_000 <= it <= 600_000_000
@@ -220,7 +222,7 @@ fn spans_of(statuses: [Status], pitches: Span, rolls: Span) -> Spans {
 
 // Water only ever raises a reading. So a fouled probe is one whose lowering would help every
 // equation that fails.
-fn Layout.suspects(self, spans: Spans) -> Suspects {
+fn Layout.suspects(self, spans: Spans) -> ProbeSet {
   claim has_raised(result.facts, spans, @probes)
 
   var facts = ~u32(0)
@@ -242,7 +244,33 @@ fn Layout.suspects(self, spans: Spans) -> Suspects {
     facts &= would_help
   }
 
-  Suspects { facts }
+  ProbeSet { facts }
+}
+
+// The probes that surely read too high, even if all the others do too. No surface with these slopes
+// reaches the least height of one without passing above the greatest height of another.
+pub fn Layout.surely_high(self, statuses: [Status], pitches: Span, rolls: Span) -> ProbeSet {
+  require statuses.size <= max_probes, pitches.is_within(all_slopes), rolls.is_within(all_slopes)
+  claim every surface: ExactSurface {
+    if surface.is_in(all_levels, pitches, rolls) and none_reads_low(@probes, statuses, surface) {
+      every i in 0..statuses.size {
+        if result.has(i) { not allows(statuses[i], @probes[i], surface, false) }
+      }
+    }
+  }
+
+  spans = spans_of(statuses, pitches, rolls)
+  var facts = u32(0)
+  for equation in @equations {
+    sum = sum_of(equation, spans)
+    if sum.low <= 0 <= sum.high { continue }
+
+    // Any other probe in the equation then counts by its greatest height, which water can't lower.
+    would_help = ProbeSet { facts: facts_with_sign(equation, sum.low.sign()) }
+    if would_help.count() == 1 { facts |= would_help.facts }
+  }
+
+  ProbeSet { facts }
 }
 
 fn facts_with_sign(equation: Equation, sign: Int) -> u32 {

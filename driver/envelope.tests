@@ -82,23 +82,28 @@ fn plain_span(limits: [Limit], k: Size) -> Span? {
   Span { low: Int(low[3].floor_div(low[k])), high: -Int((-high[3]).floor_div(high[k])) }
 }
 
+fn draw_probes(edit rng: random.Rng) -> (List<Probe>, List<Status>) {
+  // There are few places, so probes are often in a line, or even in the same place.
+  count = 3 + rng.below(4)
+  probes = probes_at(List.filled_by(count, _ => (rng.below(7) - 3, rng.below(5) - 1)))
+  truth = Surface { level_um: 0, pitch: rng.below(241) - 120, roll: rng.below(241) - 120 }
+  statuses = probes.map(tube => {
+    height = truth.height_um(tube.x_mm, tube.y_mm) + rng.below(601) - 300
+    match rng.below(10) {
+      0 => Status.dry(height)
+      1 => :covered(height)
+      2 => :excluded(:water)
+      else => about(height)
+    }
+  })
+
+  (probes, statuses)
+}
+
 test "the envelope and the suspects are exactly those that elimination finds" {
   var rng = random.new(7), agreed = 0, blamed_one = 0, blamed_none = 0
   for _ in 0..600 {
-    // There are few places, so probes are often in a line, or even in the same place.
-    count = 3 + rng.below(4)
-    probes = probes_at(List.filled_by(count, _ => (rng.below(7) - 3, rng.below(5) - 1)))
-    truth = Surface { level_um: 0, pitch: rng.below(241) - 120, roll: rng.below(241) - 120 }
-    statuses = probes.map(tube => {
-      height = truth.height_um(tube.x_mm, tube.y_mm) + rng.below(601) - 300
-      match rng.below(10) {
-        0 => Status.dry(height)
-        1 => :covered(height)
-        2 => :excluded(:water)
-        else => about(height)
-      }
-    })
-
+    (probes, statuses) = draw_probes(edit rng)
     spans = statuses.map(status => status.span())
     limits = limits_of(probes, spans)
     match Layout(probes).solve(statuses, slopes, slopes) {
@@ -110,7 +115,7 @@ test "the envelope and the suspects are exactly those that elimination finds" {
       }
       :disagree(suspects) => {
         expect plain_span(limits, 0) is none
-        for i in 0..count {
+        for i in 0..probes.size {
           var lowered = copy spans
           lowered[i].low = Span.unknown().low
           expect suspects.has(i) == (plain_span(limits_of(probes, lowered), 0) is not none)
@@ -123,4 +128,35 @@ test "the envelope and the suspects are exactly those that elimination finds" {
   }
 
   expect agreed > 100 and blamed_one > 20 and blamed_none > 20
+}
+
+test "a probe can be surely high because of two others, though neither shows it alone" {
+  line = Layout(probes_at([(-100, 0), (0, 0), (100, 0)]))
+  found = line.surely_high([about(0), about(1000), about(0)], slopes, slopes)
+  expect found.count() == 1 and found.has(1)
+  expect line.surely_high([about(0), about(1000), :excluded(:shorted)], slopes, slopes).count() == 0
+}
+
+test "a probe isn't surely high if a surface just reaches it" {
+  pair = Layout(probes_at([(0, 0), (10, -20)]))
+  expect pair.surely_high([:dry(0), :covered(3000)], slopes, slopes).count() == 0
+  expect pair.surely_high([:dry(0), :covered(3001)], slopes, slopes).has(1)
+}
+
+test "the probes that are surely high are exactly those that elimination finds" {
+  var rng = random.new(11), found_one = 0, found_more = 0
+  for _ in 0..600 {
+    (probes, statuses) = draw_probes(edit rng)
+    found = Layout(probes).surely_high(statuses, slopes, slopes)
+    for i in 0..probes.size {
+      var spans = statuses.map(status => Span { ..Span.unknown(), high: status.span().high })
+      spans[i] = Span { ..Span.unknown(), low: statuses[i].span().low }
+      expect found.has(i) == (plain_span(limits_of(probes, spans), 0) is none)
+    }
+
+    found_one += Int(found.count() == 1)
+    found_more += Int(found.count() > 1)
+  }
+
+  expect found_one > 20 and found_more > 20
 }

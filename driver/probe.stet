@@ -74,6 +74,12 @@ pub spec fn all_allow(
     and every i in 0..probes.size { allows(statuses[i], probes[i], surface, i == fouled) }
 }
 
+// The same, if any number of them may read too high.
+pub spec fn none_reads_low(probes: [Probe], statuses: [Status], surface: ExactSurface) -> Bool {
+  statuses.size == probes.size
+    and every i in 0..probes.size { allows(statuses[i], probes[i], surface, true) }
+}
+
 pub spec fn allows(
   status: Status,
   probe: Probe,
