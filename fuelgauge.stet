@@ -12,9 +12,9 @@ must only panic explicitly
 
 part gauge_rules
 
-import ./driver/envelope { Layout, Verdict, max_probes }
+import ./driver/envelope { Layout, ProbeSet, Verdict, max_probes }
 import ./driver/geometry { ExactSurface }
-import ./driver/probe { all_allow, allows, no_probe, touches_fuel }
+import ./driver/probe { all_allow, allows, no_probe, none_reads_low, touches_fuel }
 import ./driver/quantity { bounds_fuel_under }
 import ./driver/tank_table
 
@@ -274,29 +274,44 @@ fn Gauge.sense_all(self, timings: Timings) -> List<Status> {
 }
 
 // A trace of water leaves a probe in range, and shows only against the others. So if they disagree,
-// this excludes every probe that could be the cause, and tries the rest.
+// this excludes every probe that could be the cause, and tries the rest. With a tilt, it first
+// excludes those that are surely fouled, however many there are.
 fn Gauge.cross_check(self, edit statuses: [Status], tilt: Tilt?) -> Verdict {
   require statuses.size == @probes.size, not @is_too_steep(tilt)
   claim @is_fair_cross_check(old statuses, statuses, tilt)
   claim result == @solve(statuses, tilt)
 
-  verdict = @solve(statuses, tilt)
-  :disagree(suspects) = verdict else return verdict
-  fault: Fault = if suspects.count() == 1 { :water } else { :suspect }
-  for i in 0..statuses.size {
-    invariant every j in 0..statuses.size {
-      statuses[j]
-        == if j < i and suspects.has(j) and touches_fuel((old statuses)[j]) {
-          :excluded(fault)
-        } else {
-          (old statuses)[j]
-        }
-    }
-
-    if suspects.has(i) and touches_fuel(statuses[i]) { statuses[i] = :excluded(fault) }
+  if tilt is not none {
+    (pitches, rolls) = @slopes(tilt)
+    exclude(edit statuses, @layout.surely_high(statuses, pitches, rolls), :water)
   }
 
+  verdict = @solve(statuses, tilt)
+  :disagree(suspects) = verdict else return verdict
+
+  // Even a lone suspect may be sound, if several others hold water.
+  exclude(
+    edit statuses,
+    suspects,
+    if tilt is none and suspects.count() == 1 { :water } else { :suspect },
+  )
   @solve(statuses, tilt)
+}
+
+fn exclude(edit statuses: [Status], chosen: ProbeSet, fault: Fault) {
+  require statuses.size <= max_probes
+  claim every i in 0..statuses.size {
+    statuses[i]
+      == if chosen.has(i) and touches_fuel((old statuses)[i]) {
+        :excluded(fault)
+      } else {
+        (old statuses)[i]
+      }
+  }
+
+  for i in 0..statuses.size {
+    if chosen.has(i) and touches_fuel(statuses[i]) { statuses[i] = :excluded(fault) }
+  }
 }
 
 fn Gauge.conclude(self, statuses: [Status], verdict: Verdict, tilt: Tilt?) -> Outcome {

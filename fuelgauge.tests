@@ -313,6 +313,62 @@ test "a true tilt keeps sound probes and the real volume, and never widens the b
   }
 }
 
+// The trial's rig, with traces of water in any number of its probes.
+fn Trial.fouled_rig(self, edit rng: random.Rng) -> Rig {
+  var rig = @rig
+  for _ in 0..1 + rng.below(rig.conditions.size) {
+    rig.conditions[rng.below(rig.conditions.size)] = :water(0.02 * F64(1.1).powi(rng.below(50)))
+  }
+
+  rig
+}
+
+test "with a true tilt, no sound probe is called fouled, however many hold water" (seed: u32) {
+  var rng = random.new(seed)
+  for trial in trials(seed) {
+    rig = trial.fouled_rig(edit rng)
+    reading = trial.gauge.read_from(rig, trial.true_tilt(edit rng))
+    var uses_water = false
+    for i, status in reading.statuses {
+      if rig.conditions[i] is :sound {
+        expect status is not :excluded(:water)
+      } else if status is not :excluded(_) {
+        uses_water = true
+      }
+    }
+
+    if reading.outcome is :quantity(found) and not uses_water {
+      expect found.low_ml <= trial.volume_ml <= found.high_ml
+    }
+  }
+}
+
+test "with a tilt, true or not, neither the probes' order nor the excluded ones matter" (
+  seed: u32,
+) {
+  var rng = random.new(seed)
+  all = trials(seed)
+  gauge = all[0].gauge
+  mirror = Gauge(gauge.tank, gauge.probes.reversed(), gauge.circuit, gauge.fuel)
+  for trial in all {
+    true_tilt = trial.true_tilt(edit rng)
+    tilt = Tilt { ..true_tilt, pitch: true_tilt.pitch / (1 + rng.below(2)) }
+    var timings = with ChargeTimer = trial.fouled_rig(edit rng) { gauge.measure() }
+    reading = gauge.interpret(timings, tilt)
+
+    var mirrored = copy timings
+    mirrored.probes[..gauge.probes.size].reverse()
+    expect mirror.interpret(mirrored, tilt).statuses.reversed() == reading.statuses
+
+    :quantity(found) = reading.outcome else continue
+    for i, status in reading.statuses {
+      if status is :excluded(_) { timings.probes[i] = none }
+    }
+
+    expect gauge.interpret(timings, tilt).amount() == found
+  }
+}
+
 test "a missing reference comes before a steep tilt" with ChargeTimer = rig_with(70_000) {
   ChargeTimer.time.answer_next(none)
   reading = wing_gauge().read(Tilt { pitch: 5000, roll: 0, margin: 9 })

@@ -147,6 +147,25 @@ internal proof fn lone_trace_is_not_blamed_on_another(
   prove touches_fuel(sensed[fouled]) or all_allow(gauge.probes, sensed, surface, no_probe)
 }
 
+// Rule 7. Say that the tilt is true, and each probe is sound, reads too high or fails by its own
+// timing. A sound one is then never called fouled.
+internal proof fn sound_probe_is_never_called_fouled(
+  gauge: Gauge,
+  timings: Timings,
+  tilt: Tilt,
+  surface: ExactSurface,
+  sound: Size,
+) {
+  require geometry.is_true(tilt, surface), sound < gauge.probes.size
+  require gauge.is_sound(timings, sound, surface)
+  require every i in 0..gauge.probes.size {
+    gauge.own_status(timings, i) is :excluded(_)
+      or (gauge.sample(timings, i) is some(sample) and not sample.is_too_low(surface))
+  }
+
+  claim if gauge.interpret(timings, tilt).statuses[sound] is :excluded(fault) { fault is :suspect }
+}
+
 // A tilt is too steep just when some part of it is outside the table. Only a missing reference
 // comes before that reason, and no probe is then judged against the others.
 internal proof fn steep_tilt_gives_no_reading(gauge: Gauge, timings: Timings, tilt: Tilt?) {
@@ -194,7 +213,18 @@ spec fn Gauge.is_fair_cross_check(self, before: [Status], after: [Status], tilt:
     }
   }
 
-  only_drops and spares_all and spares_others
+  // With a true tilt, a probe that's right is at worst a suspect, however many read too high.
+  spares_sound = every surface: ExactSurface {
+    if tilt is not none and @expects(surface, tilt) and none_reads_low(@probes, before, surface) {
+      every i in 0..before.size {
+        not allows(before[i], @probes[i], surface, false)
+          or after[i] == before[i]
+          or after[i] is :excluded(:suspect)
+      }
+    }
+  }
+
+  only_drops and spares_all and spares_others and spares_sound
 }
 
 spec fn Gauge.covers(self, surface: ExactSurface) -> Bool {

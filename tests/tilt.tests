@@ -4,7 +4,7 @@ import ../fuelgauge {
   TankTable, Tilt, avgas,
 }
 import ../simulator { Condition, Rig }
-import ./wing { chart, circuit, demo_probes, tank }
+import ./wing { chart, circuit, demo_probes, readme_probes, tank }
 
 // The real fuel and slopes. The first probes are in these conditions, and the rest are sound.
 data Scene {
@@ -38,6 +38,8 @@ fn shows(reading: Reading, volume_ml: Int, within_ml: Int = 1000) -> Bool {
   found = amount(reading)
   found.low_ml <= volume_ml <= found.high_ml and (found.best_ml - volume_ml).abs() <= within_ml
 }
+
+fn fouled(names: [Str]) -> List<Exclusion> { names.map(name => Exclusion { name, fault: :water }) }
 
 test "a tilt narrows a low tank's bounds" {
   low = Scene { volume_ml: 10_000, pitch: -140, roll: 52 }
@@ -102,4 +104,76 @@ test "each end of a lopsided table limits the tilt" {
 
   expect (reading.outcome is not :no_reading(:too_steep))
     == (pitch is -11 | 171 and roll is -61 | 21)
+}
+
+test "a trace of water doesn't pass for a slope in an empty tank" {
+  reading = Scene {
+    probes: readme_probes,
+    volume_ml: 0,
+    pitch: 12,
+    roll: -19,
+    conditions: [:water(1.0)],
+  }.read()
+
+  expect amount(reading).best_ml == 0 and reading.excluded == fouled(["aft"])
+}
+
+test "traces are found in two probes at once" {
+  reading = Scene {
+    volume_ml: 34_000,
+    pitch: -80,
+    roll: -140,
+    conditions: [:water(0.3), :water(0.3)],
+  }.read()
+
+  expect shows(reading, 34_000) and reading.excluded == fouled(["aft left", "aft right"])
+}
+
+test "traces are found all along one side" {
+  trace = Condition.water(0.5)
+  scene = Scene { volume_ml: 60_000, conditions: [trace, :sound, trace, :sound, trace] }
+  expect shows(scene.read(), 60_000)
+  expect scene.read().excluded == fouled(["aft left", "middle left", "front left"])
+  expect scene.read_with(none).outcome is :no_reading(_)
+}
+
+test "no probe is judged against the others if the tilt is too steep" {
+  reading = Scene { volume_ml: 60_000, pitch: 152, conditions: [:water(3.0), :water(0.5)] }.read()
+  expect reading.outcome is :no_reading(:too_steep) and reading.excluded == fouled(["aft left"])
+}
+
+test "a wrong tilt blames sound probes, and isn't remembered" {
+  gauge = Gauge(chart, readme_probes, circuit, avgas)
+  with ChargeTimer = Scene { probes: readme_probes, volume_ml: 60_000 }.rig() {
+    wrong = gauge.read(Tilt { pitch: 100, roll: 0, margin: 9 })
+    expect wrong.outcome is :no_reading(:too_few_probes)
+    expect wrong.excluded == fouled(["aft", "left", "right"])
+
+    next = gauge.read()
+    expect shows(next, 60_000) and next.excluded.is_empty()
+  }
+}
+
+// 60 L on the level, with a margin that's wide enough to leave some water in doubt.
+fn read_loosely(water_mm: [F64]) -> Reading {
+  scene = Scene { volume_ml: 60_000, conditions: water_mm.map(depth => Condition.water(depth)) }
+  scene.read_with(Tilt { pitch: 0, roll: 0, margin: 40 })
+}
+
+test "even a lone suspect only may be fouled, since it can be sound" {
+  expect read_loosely([0.0, 0.0, 0.0, 0.2, 0.3, 0.3]).excluded
+    == [Exclusion { name: "aft left", fault: :suspect }]
+}
+
+test "suspects are looked for once the fouled probes are out" {
+  reading = read_loosely([0.0, 0.3, 0.0, 0.3])
+  expect shows(reading, 60_000)
+  expect reading.excluded.map(probe => (probe.name, probe.fault))
+    == [("aft right", :suspect), ("middle right", :water), ("front left", :suspect)]
+}
+
+test "there's no reading if no one probe explains what's left" {
+  reading = read_loosely([0.0, 0.0, 0.3, 0.0, 0.3, 0.3])
+  expect reading.outcome is :no_reading(:probes_disagree)
+  expect reading.excluded == fouled(["middle left"])
 }
