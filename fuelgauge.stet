@@ -161,6 +161,14 @@ pub fn Gauge.read(self, tilt: Tilt? = none) -> Reading uses ChargeTimer {
     (found.surface is not none) == result.statuses.any(status => status is :wet(_, _))
   }
 
+  // The fitted surface is within the tilt, true or not.
+  claim if tilt is some(given)
+      and result.outcome is :quantity(found)
+      and found.surface is some(fitted) {
+    (fitted.pitch - given.pitch).abs() <= given.margin
+      and (fitted.roll - given.roll).abs() <= given.margin
+  }
+
   // Every excluded probe is named with its fault, and the list has nothing else.
   claim result.excluded.size == result.statuses.count(status => status is :excluded(_))
   claim every i, status in result.statuses {
@@ -284,6 +292,19 @@ fn Gauge.cross_check(self, edit statuses: [Status], tilt: Tilt?) -> Verdict {
   if tilt is not none {
     (pitches, rolls) = @slopes(tilt)
     exclude(edit statuses, @layout.surely_high(statuses, pitches, rolls), :water)
+  }
+
+  prove every surface: ExactSurface {
+    every fouled in 0..statuses.size {
+      if @expects(surface, tilt) and all_allow(@probes, old statuses, surface, fouled) {
+        (every i in 0..statuses.size { i == fouled or statuses[i] == (old statuses)[i] })
+          and (statuses == old statuses or all_allow(@probes, statuses, surface, no_probe))
+      }
+    }
+  } by {
+    true_tilt_is_covered(self, tilt, surface)
+    excluded_probe_allows_all(self, fouled, surface)
+    prove none_reads_low(@probes, old statuses, surface)
   }
 
   verdict = @solve(statuses, tilt)

@@ -99,9 +99,11 @@ internal proof fn sound_probes_are_all_used(
   claim gauge.is_too_steep(tilt) or reading.outcome is :quantity(_)
 
   prove gauge.is_sound(timings, 0, surface)
+  true_tilt_is_covered(gauge, tilt, surface)
   sensed = gauge.sense_all(timings)
   prove every i in 0..gauge.probes.size {
-    allows(sensed[i], gauge.probes[i], surface, false) and sensed[i] is not :excluded(_)
+    sensed[i] is not :excluded(_)
+      and (gauge.is_too_steep(tilt) or allows(sensed[i], gauge.probes[i], surface, false))
   } by {
     status_is_true(gauge, timings, i, surface)
   }
@@ -134,6 +136,9 @@ internal proof fn lone_trace_is_not_blamed_on_another(
     fault is :suspect and statuses[fouled] is :excluded(_)
   }
 
+  status_is_true(gauge, timings, other, surface)
+  if gauge.is_too_steep(tilt) { return }
+  true_tilt_is_covered(gauge, tilt, surface)
   sensed = gauge.sense_all(timings)
   prove every i in 0..gauge.probes.size {
     allows(sensed[i], gauge.probes[i], surface, i == fouled)
@@ -142,7 +147,6 @@ internal proof fn lone_trace_is_not_blamed_on_another(
   }
 
   prove all_allow(gauge.probes, sensed, surface, fouled)
-  status_is_true(gauge, timings, other, surface)
   status_is_true(gauge, timings, fouled, surface)
   prove touches_fuel(sensed[fouled]) or all_allow(gauge.probes, sensed, surface, no_probe)
 }
@@ -164,6 +168,16 @@ internal proof fn sound_probe_is_never_called_fouled(
   }
 
   claim if gauge.interpret(timings, tilt).statuses[sound] is :excluded(fault) { fault is :suspect }
+
+  status_is_true(gauge, timings, sound, surface)
+  if gauge.is_too_steep(tilt) { return }
+  true_tilt_is_covered(gauge, tilt, surface)
+  sensed = gauge.sense_all(timings)
+  prove every i in 0..gauge.probes.size { allows(sensed[i], gauge.probes[i], surface, true) } by {
+    status_is_true(gauge, timings, i, surface)
+  }
+
+  prove none_reads_low(gauge.probes, sensed, surface)
 }
 
 // A tilt is too steep just when some part of it is outside the table. Only a missing reference
@@ -262,21 +276,39 @@ spec fn Gauge.own_status(self, timings: Timings, i: Size) -> Status {
 }
 
 proof fn status_is_true(gauge: Gauge, timings: Timings, i: Size, surface: ExactSurface) {
-  require i < gauge.probes.size, gauge.covers(surface)
+  require i < gauge.probes.size
 
   spec tube = gauge.probes[i]
   spec status = gauge.own_status(timings, i)
-  claim every fault: Fault { allows(:excluded(fault), tube, surface, false) }
-  claim if gauge.sample(timings, i) is some(sample) and not sample.is_too_low(surface) {
+  claim if gauge.covers(surface) {
+    every fault: Fault { allows(:excluded(fault), tube, surface, false) }
+  }
+
+  claim if gauge.covers(surface)
+      and gauge.sample(timings, i) is some(sample)
+      and not sample.is_too_low(surface) {
     allows(status, tube, surface, true)
   }
 
   claim if gauge.is_sound(timings, i, surface) {
-    allows(status, tube, surface, false) and status is not :excluded(_)
+    status is not :excluded(_)
+      and (not gauge.covers(surface) or allows(status, tube, surface, false))
   }
 
-  prove surface.is_in(geometry.all_levels, geometry.all_slopes, geometry.all_slopes)
+  if gauge.covers(surface) { excluded_probe_allows_all(gauge, i, surface) }
   if gauge.sample(timings, i) is some(sample) and not sample.is_too_low(surface) {
     probe.sound_probe_is_read_truly(sample, surface)
   }
+}
+
+proof fn excluded_probe_allows_all(gauge: Gauge, i: Size, surface: ExactSurface) {
+  require i < gauge.probes.size, gauge.covers(surface)
+  claim every fault: Fault { allows(:excluded(fault), gauge.probes[i], surface, false) }
+
+  prove surface.is_in(geometry.all_levels, geometry.all_slopes, geometry.all_slopes)
+}
+
+proof fn true_tilt_is_covered(gauge: Gauge, tilt: Tilt?, surface: ExactSurface) {
+  require gauge.expects(surface, tilt)
+  claim gauge.is_too_steep(tilt) or gauge.covers(surface)
 }

@@ -262,12 +262,23 @@ pub fn Layout.surely_high(self, statuses: [Status], pitches: Span, rolls: Span) 
   spans = spans_of(statuses, pitches, rolls)
   var facts = u32(0)
   for equation in @equations {
+    invariant has_only_high(facts, spans, @probes)
+
     sum = sum_of(equation, spans)
     if sum.low <= 0 <= sum.high { continue }
 
     // Any other probe in the equation then counts by its greatest height, which water can't lower.
     would_help = ProbeSet { facts: facts_with_sign(equation, sum.low.sign()) }
-    if would_help.count() == 1 { facts |= would_help.facts }
+    if would_help.count() == 1 {
+      proof lone_probe_is_high(equation, spans, @probes, would_help)
+      facts |= would_help.facts
+    }
+  }
+
+  prove every surface: ExactSurface {
+    if surface.is_in(all_levels, pitches, rolls) and none_reads_low(@probes, statuses, surface) {
+      is_under(spans, @probes, surface)
+    }
   }
 
   ProbeSet { facts }

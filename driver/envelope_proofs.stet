@@ -196,6 +196,100 @@ spec fn has_raised(facts: u32, spans: Spans, probes: [Probe]) -> Bool {
   }
 }
 
+// The surface is within the spans of the level and the slopes, and above no probe's span.
+spec fn is_under(spans: Spans, probes: [Probe], surface: ExactSurface) -> Bool {
+  opaque
+
+  every fact in 0..max_facts {
+    value_of(fact, probes, surface) <= spans[fact].high * surface.unit
+      and (fact >= first_probe or reaches(spans, fact, probes, surface))
+  }
+}
+
+spec fn reaches(spans: Spans, fact: Fact, probes: [Probe], surface: ExactSurface) -> Bool {
+  spans[fact].low * surface.unit <= value_of(fact, probes, surface)
+}
+
+// No surface that's under the spans reaches any probe in the set.
+spec fn has_only_high(facts: u32, spans: Spans, probes: [Probe]) -> Bool {
+  every surface: ExactSurface {
+    every fact in first_probe..max_facts {
+      if is_under(spans, probes, surface) and has_bit(facts, fact) {
+        not reaches(spans, fact, probes, surface)
+      }
+    }
+  }
+}
+
+proof fn reached_term_is_in_range(
+  term: Term,
+  spans: Spans,
+  probes: [Probe],
+  surface: ExactSurface,
+) {
+  require is_under(spans, probes, surface)
+
+  spec is_high = term.fact >= first_probe and not reaches(spans, term.fact, probes, surface)
+  claim (is_high and term.weight > 0)
+    or term.range(spans).low * surface.unit <= term.value(probes, surface)
+  claim (is_high and term.weight < 0)
+    or term.value(probes, surface) <= term.range(spans).high * surface.unit
+
+  prove is_high or reaches(spans, term.fact, probes, surface)
+}
+
+// An equation can only fail because of a probe that the surface doesn't reach, and in the direction
+// that it pushes.
+proof fn failure_points_at_high(
+  equation: Equation,
+  spans: Spans,
+  probes: [Probe],
+  surface: ExactSurface,
+) {
+  require is_balanced(equation, probes, surface), is_under(spans, probes, surface)
+
+  spec sum = sum_of(equation, spans)
+  claim sum.low <= 0 <= sum.high or any term in equation {
+    term.fact >= first_probe
+      and not reaches(spans, term.fact, probes, surface)
+      and term.weight.sign() == sum.low.sign()
+  }
+
+  reached_term_is_in_range(equation[0], spans, probes, surface)
+  reached_term_is_in_range(equation[1], spans, probes, surface)
+  reached_term_is_in_range(equation[2], spans, probes, surface)
+  reached_term_is_in_range(equation[3], spans, probes, surface)
+  prove sum.high * surface.unit >= 0 or any term in equation {
+    term.fact >= first_probe and not reaches(spans, term.fact, probes, surface) and term.weight < 0
+  }
+}
+
+proof fn lone_probe_is_high(equation: Equation, spans: Spans, probes: [Probe], lone: ProbeSet) {
+  spec sum = sum_of(equation, spans)
+
+  require every surface: ExactSurface { is_balanced(equation, probes, surface) }
+  require sum.low > 0 or sum.high < 0
+  require lone.facts == facts_with_sign(equation, sum.low.sign()), lone.count() == 1
+
+  claim has_only_high(lone.facts, spans, probes)
+
+  prove every surface: ExactSurface {
+    every fact in first_probe..max_facts {
+      if is_under(spans, probes, surface) and has_bit(lone.facts, fact) {
+        not reaches(spans, fact, probes, surface)
+      }
+    }
+  } by {
+    failure_points_at_high(equation, spans, probes, surface)
+    prove lone.has(fact - first_probe)
+    prove every term in equation {
+      if term.fact >= first_probe and term.weight.sign() == sum.low.sign() {
+        lone.has(term.fact - first_probe) and term.fact == fact
+      }
+    }
+  }
+}
+
 pub proof fn solve_ignores_faults(
   layout: Layout,
   a: [Status],
