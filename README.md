@@ -4,7 +4,7 @@ A fuel gauge driver for a tank with 3 to 16 capacitive probes, and a simulated t
 Add it to a Stet program with `stet add PATH/TO/THIS/FOLDER safari/fuelgauge`.
 
 ```stet
-import safari/fuelgauge { ChargeTimer, Circuit, Gauge, Probe, avgas }
+import safari/fuelgauge { ChargeTimer, Circuit, Gauge, Probe, Tilt, avgas }
 import safari/fuelgauge/simulator { BoxTank, Rig, slope_of }
 
 fn main() {
@@ -29,11 +29,16 @@ fn main() {
   }
 
   for probe in reading.excluded { Console.print("{probe.name}: {probe.fault.description}") }
+
+  // If you know how the aircraft sits, say so. 5 degrees is 87 mm in a meter, give or take 9.
+  tilt = Tilt { pitch: -87, roll: 0, margin: 9 }
+  Console.print("{with ChargeTimer = edit rig { gauge.read(tilt) }}")
 }
 ```
 ```text
 59906 ml, from 55579 to 64528
 aft: fouled by water
+59.9 L (55.6 to 64.6); aft: fouled by water
 ```
 
 There's a longer demo: `stet build demo/main.stet -o tmp/demo && tmp/demo`.
@@ -44,25 +49,38 @@ There's a longer demo: `stet build demo/main.stet -o tmp/demo && tmp/demo`.
 | `ChargeTimer` | A provider whose `time(channel)` counts the ticks of one charge. `Rig` is the simulated one. |
 | `Probe` | Where the tube stands, in millimeters, and its dry and lead capacitances, in femtofarads. |
 | `Circuit` | The reference capacitor, and how many ticks a count may be off by. |
-| `Fuel` | `avgas`, `jet_a1`, `mogas` or your own range of permittivity. Assign to `gauge.fuel` to change it. |
+| `Fuel` | `avgas`, `jet_a1`, `mogas` or your own range of permittivity. The built-in ranges are typical ones, and not those of your aircraft's manual. Assign to `gauge.fuel` to change it. |
 | `TankTable` | Volumes by level, pitch and roll. `TankTable.new` takes measured ones, `TankTable.survey` takes a function for any shape, and `BoxTank.survey` does a box. |
 
-Pitch and roll are how far the fuel surface rises along the tank's x and y, in millimeters per meter. The probes measure them, so the gauge needs no attitude input. The bounds allow for the timer's error, the fuel's range, the table's tolerance and any slope that the probes leave open.
+Pitch and roll are how far the fuel surface rises along the tank's x and y, in millimeters per meter. The probes measure them, so a tilt is optional. The bounds allow for the timer's error, the fuel's range, the table's tolerance and any slope that the probes leave open. It takes three good probes, and a dry or covered one counts as good.
 
 **The bounds are only as good as the table's tolerance,** which has to cover its interpolation and up to 2 ml of rounding. `TankTable.new` believes the one that you give. A survey estimates it from samples, so it can miss a feature that lies between them. It's tested on boxes, tapered tanks, tanks with a sump and tanks of two bays. For another shape, check the table against your own volumes.
 
-**Make the table cover the steepest slope that you'll use.** A steeper one can pass for water. With the demo's table for 9 degrees, 30.7 L at about 14 degrees on both axes reads 8.6 L (5.1 to 12.1), and a sound probe is called fouled.
+**Make the table cover the steepest slope that you'll use.** Without a tilt, the gauge trusts the table's slopes, so a steeper one can pass for water. With the demo's table for 9 degrees, 30.7 L at about 14 degrees on both axes reads 8.6 L (5.1 to 12.1), and a sound probe is called fouled.
 
-With fewer than three wet probes, the slopes are partly a guess, and the quantity can jump within its bounds. On nearly level ground, the demo's gauge shows 136.2 L for 138 L, and then 142.7 L for 136 L.
+With fewer than three wet probes, the slopes are partly a guess. Without a tilt, the gauge takes the middle of what the probes allow, and the quantity can jump within its bounds. On nearly level ground, the demo's gauge shows 136.2 L for 138 L, and then 142.7 L for 136 L.
 
-A reading usually takes a few microseconds with six probes, and under 100 µs with sixteen (bench/main.stet). One whose fit runs into a dry or covered probe can take over ten times as long.
+A reading usually takes a few microseconds with six probes, and under 100 µs with sixteen (bench/main.stet). One whose fit runs into a dry or covered probe can take over ten times as long. A tilt can about double the usual time with six probes or more.
+
+## Reading with a tilt
+`gauge.read(Tilt { pitch, roll, margin })` takes the surface's slopes, with the table's signs, and a margin from 0 to 1000 by which each may be off either way. A margin of 9 is about half a degree, and it has to cover your rounding too. A tilt is *true* if the real slopes are within it. It serves one reading.
+
+Only surfaces within the tilt count, and a slope that the depths leave open is as near to the given one as the probes allow. If any part of the tilt is outside the table's slopes, there's no reading, for the reason `:too_steep`. These are the demo's probes, with a true tilt and a margin of 9:
+
+| Real fuel | Without a tilt | With one |
+|-|-|-|
+| 10 L on a sloping strip | 10.8 L (3.5 to 18.9) | 10.3 L (7.0 to 13.8) |
+| None, and 0.8 mm of water in a probe | 11.4 L (3.8 to 16.4) | 0.0 L (0.0 to 4.3), and names it |
+| 30.7 L on a strip steeper than the table | 8.6 L (5.1 to 12.1), and names a sound probe | No reading |
+
+**The gauge trusts the tilt.** A wrong one can get sound probes called fouled, give no reading, or give bounds that miss the fuel, even with nothing named. With 60 L on the level and a pitch of 100, three of the four probes above are called fouled. With 10 L at a pitch of -60, given as -150 with a roll of 16, the demo's gauge shows 6.8 L (3.9 to 9.7) and names a sound probe. If you're unsure of the attitude, as in a turn or while braking, widen the margin or give no tilt.
 
 ## Water
 A millimeter of water reads like 80 mm of fuel. Enough of it puts a probe past full, and it's dropped whatever the others read. For the 190 mm probes above, in avgas, 2.5 mm is enough, in any number of them.
 
-A smaller trace is found only if no flat surface fits that probe and the others, and the search takes it that **just one probe has a trace**. Six probes, with no three in a line, can usually single it out. If several could be the cause, all of them are dropped as suspects.
+Without a tilt, a smaller trace is found only if no flat surface fits that probe and the others, and the search takes it that **just one probe has a trace**. Six probes, with no three in a line, can usually single it out. If several could be the cause, all of them are dropped as suspects.
 
-**While a fouled probe is in use, the bounds promise nothing, and the reading doesn't show it.** A trace that leaves the probes consistent can't be told from fuel. That's worst in a nearly empty tank, where the other probes are dry. With traces in two probes, the gauge may also name only one of them, blame a sound probe, or give no reading. These cases, from tests/water.tests, are on the 144 L tank. They're examples, and not limits.
+**While a fouled probe is in use, the bounds promise nothing, and the reading doesn't show it.** They don't allow for water, with a tilt or without. A trace that leaves the probes consistent can't be told from fuel. That's worst in a nearly empty tank, where the other probes are dry. With traces in two probes and no tilt, the gauge may also name only one of them, blame a sound probe, or give no reading. These cases, from tests/water.tests, are on the 144 L tank, without a tilt. They're examples, and not limits.
 
 | Probes | Water | Real fuel | The gauge shows |
 |-|-|-|-|
@@ -71,32 +89,56 @@ A smaller trace is found only if no flat surface fits that probe and the others,
 | The demo's six | 1.5 mm in two | 11.4 L | 36.1 L (33.1 to 38.0), and names only one |
 | The demo's six | 0.3 mm in two | 34 L | 37.6 L (35.2 to 40.3), and names a sound probe |
 
+### With a tilt
+The gauge can then find traces in several probes at once. A probe is "fouled by water" if no surface within the tilt reaches its least height without passing above another's greatest. If the rest still disagree, each that could alone be the cause is dropped as "may be fouled by water". That one can be sound, even if it's the only one.
+
+Some water still passes for fuel. bench/water.stet measures it on the 144 L tank, with a true tilt and a margin of 9. It tries slopes of up to 140 in steps of 20, in the middle of the tilt and at its ends, with water in steps of 0.05 mm. Each figure is the worst that it finds, and not a limit.
+
+| Water is in | Real fuel | Most water that passes | The quantity is too high by | The lower bound is too high by |
+|-|-|-|-|-|
+| One of the demo's six | None | 0.90 mm | 11.0 L | 8.9 L |
+| | 10 L | 0.15 mm | 3.6 L | 1.2 L |
+| | 60 L | 0.20 mm | 2.8 L | 1.0 L |
+| | 120 L | 0.30 mm | 5.4 L | 3.1 L |
+| One of the four above | None | 1.00 mm | 20.0 L | 17.9 L |
+| | 10 L | 0.40 mm | 9.5 L | 7.2 L |
+| | 60 L | 0.15 mm | 3.0 L | 1.1 L |
+| | 120 L | 0.35 mm | 8.5 L | 6.3 L |
+| All six alike | None | 2.35 mm | 142.8 L | 141.6 L |
+| | 60 L | 1.80 mm | 82.5 L | 79.2 L |
+
+A tilt can't help where the water looks like real fuel at that tilt. On a steep strip, a trace in an empty tank's lowest probe looks like a puddle: 0.8 mm in "aft" at a pitch of -140 reads 14.9 L. And the probes are only judged against each other, so 1 mm in each of the six makes an empty tank on the level read 64.1 L.
+
 ## What's proved
 The main claims are on `Gauge.read` in fuelgauge.stet, and in gauge_rules.stet.
 
-For any timings at all:
+For any timings at all, without a tilt or with any, true or not:
 - If your `ChargeTimer` returns, a reading ends, and doesn't panic.
 - The quantity is between its bounds, and the bounds are between empty and the tank's capacity. That still holds once they're rounded for printing, which never narrows the bounds.
-- Each probe's status comes from its own count and the reference's. The cross-check can only change a wet or covered probe to fouled or suspect, and changes nothing if some flat surface within the table's slopes fits them all.
+- Each probe's status comes from its own count and the reference's. The cross-check can only change a wet or covered probe to fouled or suspect, and changes nothing if some flat surface fits them all, within the tilt or else the table's slopes.
 - Every probe whose status is excluded is named with its fault, and no other is. No two probes have the same name.
-- What an excluded probe read doesn't move the quantity or its bounds, as long as the same probes are excluded. It can change which others are dropped as suspects.
+- What an excluded probe read doesn't move the quantity or its bounds, as long as the same probes are excluded. It can change which others the cross-check drops.
 - There's a quantity only if three probes are left, and three are never called too few.
-- A quantity comes with a fitted surface exactly when some probe in use is wet. It's then the table's volume under that surface, or the nearest bound.
+- A tilt is called too steep exactly when part of it is outside the table and the reference could be timed. Each status then comes from the counts alone, with no cross-check.
+- A quantity comes with a fitted surface exactly when some probe in use is wet. It's then the table's volume under that surface, or the nearest bound. That surface is within the tilt.
 - Dry and covered probes only limit that fit. They narrow the ranges of the level and the slopes, and change nothing more if the surface that the depths give in those ranges is within their limits.
 
-A probe is *sound* if its count is what an ideal tube would give under a flat surface, for some permittivity in the fuel's range and within the circuit's error, and is fine enough to tell dry from covered. For any such surface within the table's slopes, including fractional levels and slopes:
-- **If the probes in use are sound, and the table is within its tolerance, the real volume is between the bounds.** The only other answer is that too few probes are left.
+A probe is *sound* if its count is what an ideal tube would give under a flat surface, for some permittivity in the fuel's range and within the circuit's error, and is fine enough to tell dry from covered. For any such surface, including fractional levels and slopes, that's within the tilt, or within the table's slopes if there's no tilt:
+- **If the probes in use are sound, and the table is within its tolerance, the real volume is between the bounds.** The only other answers are that too few probes are left, or that the tilt is too steep.
 - A sound probe is taken for a depth only if the surface really crosses it.
-- If every probe is sound, none is left out, and there's a quantity.
+- If every probe is sound, none is left out, and there's a quantity unless the tilt is too steep.
 - If just one probe has a trace of water, a sound probe is never called fouled. It can be dropped as a suspect, but only along with the fouled one.
+- With a tilt, a sound probe is never called fouled, however many others hold water. It can be dropped as a suspect. This takes it that each of the others is sound, reads too high or is condemned by its own count.
 
 ## What's only tested
 - A surveyed table is within its tolerance, for the shapes above.
 - The proofs' ideal tube agrees with the simulator's, where water only raises a count. Neither has been compared with a real probe.
 - The bounds aren't needlessly wide, and the fit and the quantity are accurate. The proofs would allow bounds from empty to full.
+- With sound probes and a true tilt within the table, the bounds lie within those that the same timings give without one.
+- An open slope is as near to the tilt as the probes allow.
 - The fitted surface is within every dry or covered probe's limit. Its slopes are whole numbers, so if none of those suit, it can miss by up to a millimeter for each meter from the origin to the farthest probe, along x and y together.
-- Faults are found: enough water, a short or a broken lead drops a probe. The allowed surfaces and the suspects are exactly those that a slow, exact method finds.
+- Faults are found: enough water, a short or a broken lead drops a probe. The allowed surfaces, the suspects and the probes that a tilt shows to be fouled are exactly those that a slow, exact method finds. With a tilt, the probes' order doesn't change which are named.
 - The rounded figures are printed with the right digits.
 
 ## What's checked at run time
-A size outside its type's range, or a slope outside the table that you pass to `volume_ml`, panics where your code gives it. The simulator isn't proved, and keeps its range checks. A `Rig` panics if its gauge has more probes than it does.
+A size or a margin outside its type's range, or a slope outside the table that you pass to `volume_ml`, panics where your code gives it. The simulator isn't proved, and keeps its range checks. A `Rig` panics if its gauge has more probes than it does.

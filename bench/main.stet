@@ -1,6 +1,6 @@
 // Times a reading, from the smallest gauge to the largest. The simulated timer's work is included.
 import extra/timing
-import ../fuelgauge { ChargeTimer, Circuit, Gauge, Probe, avgas }
+import ../fuelgauge { ChargeTimer, Circuit, Gauge, Probe, Tilt, avgas }
 import ../simulator { BoxTank, Rig }
 
 const tank = BoxTank { length_mm: 1200, width_mm: 600, height_mm: 200 }
@@ -33,6 +33,10 @@ fn main() {
     for edit case in cases {
       bench.time(case.name, timing.inputs([case.gauge]), gauge => {
         with ChargeTimer = edit case.rig { gauge.read() }
+      })
+
+      bench.time("{case.name}, with a tilt", timing.inputs([case.gauge]), gauge => {
+        with ChargeTimer = edit case.rig { gauge.read(Tilt { pitch: 60, roll: -30, margin: 9 }) }
       })
     }
   })

@@ -1,13 +1,13 @@
 // A day's flying for one wing tank, as its gauge sees it.
-import ../fuelgauge { ChargeTimer, Circuit, Gauge, Position, Probe, avgas, jet_a1 }
+import ../fuelgauge { ChargeTimer, Circuit, Gauge, Position, Probe, Tilt, avgas, jet_a1 }
 import ../simulator { BoxTank, Rig, slope_of }
 
 fn tube(name: Str, x_mm: Position, y_mm: Position) -> Probe {
   Probe { name, x_mm, y_mm, bottom_mm: 5, length_mm: 190, dry_ff: 100_000, stray_ff: 20_000 }
 }
 
-fn show(event: Str, gauge: Gauge, edit rig: Rig) {
-  reading = with ChargeTimer = edit rig { gauge.read() }
+fn show(event: Str, gauge: Gauge, edit rig: Rig, tilt: Tilt? = none) {
+  reading = with ChargeTimer = edit rig { gauge.read(tilt) }
   shown = match reading.outcome {
     :quantity(fuel) => "{fuel}"
     :no_reading(reason) => "no reading: {reason.description}"
@@ -62,4 +62,17 @@ fn main() {
 
   gauge.fuel = jet_a1
   show("40 L of Jet A-1, read as Jet A-1", gauge, edit rig)
+
+  // From here on, each reading is taken again with the aircraft's tilt, to about half a degree.
+  gauge.fuel = avgas
+  for (event, volume_ml, tilt, water_mm) in [
+    ("10 L on a sloping strip", 10_000, Tilt { pitch: -140, roll: 52, margin: 9 }, 0.0),
+    ("Empty, with a trace of water", 0, Tilt { pitch: 12, roll: -19, margin: 9 }, 0.8),
+    ("30.7 L on a very steep strip", 30_700, Tilt { pitch: -259, roll: 231, margin: 9 }, 0.0),
+  ] {
+    rig = Rig(probes, circuit, avgas, tank.settle(volume_ml, F64(tilt.pitch), F64(tilt.roll)))
+    rig.conditions[1] = :water(water_mm)
+    show(event, gauge, edit rig)
+    show("The same, with the tilt", gauge, edit rig, tilt)
+  }
 }

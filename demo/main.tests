@@ -18,5 +18,13 @@ test "the demo's day" {
     Drained and mended                0.0 L (0.0 to 10.2)
     40 L of Jet A-1, read as avgas    47.7 L (43.0 to 50.0)
     40 L of Jet A-1, read as Jet A-1  40.4 L (36.7 to 44.1)
+    10 L on a sloping strip           10.8 L (3.5 to 18.9)
+    The same, with the tilt           10.3 L (7.0 to 13.8)
+    Empty, with a trace of water      11.4 L (3.8 to 16.4)
+    The same, with the tilt           0.0 L (0.0 to 4.3)
+      aft right: fouled by water
+    30.7 L on a very steep strip      8.6 L (5.1 to 12.1)
+      aft right: fouled by water
+    The same, with the tilt           no reading: the tilt is beyond the table's slopes
     """
 }

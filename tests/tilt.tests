@@ -177,3 +177,28 @@ test "there's no reading if no one probe explains what's left" {
   expect reading.outcome is :no_reading(:probes_disagree)
   expect reading.excluded == fouled(["middle left"])
 }
+
+// README.md quotes the figures from here on.
+test "a trace in the lowest probe of an empty tank still passes for a puddle of fuel" {
+  scene = Scene { probes: readme_probes, volume_ml: 0, pitch: -140, conditions: [:water(0.8)] }
+  expect "{scene.read()}" == "14.9 L (12.3 to 18.0)"
+}
+
+test "the same water in every probe passes for fuel" {
+  scene = Scene { volume_ml: 0, conditions: List.filled(6, Condition.water(1.0)) }
+  expect "{scene.read()}" == "64.1 L (59.6 to 68.8)"
+}
+
+test "a wrong tilt can give bounds that miss the fuel, even with nothing named" {
+  gentle = Scene { volume_ml: 10_000, pitch: -60 }
+  expect "{gentle.read_with(Tilt { pitch: -150, roll: 16, margin: 9 })}"
+    == "6.8 L (3.9 to 9.7); middle left: fouled by water"
+
+  reading = Scene { volume_ml: 5000, pitch: -80, roll: 140 }.read_with(Tilt {
+    pitch: -28,
+    roll: 140,
+    margin: 9,
+  })
+
+  expect reading.excluded.is_empty() and amount(reading).low_ml > 5000
+}
