@@ -281,12 +281,6 @@ proof fn lone_probe_is_high(equation: Equation, spans: Spans, probes: [Probe], l
     }
   } by {
     failure_points_at_high(equation, spans, probes, surface)
-    prove lone.has(fact - first_probe)
-    prove every term in equation {
-      if term.fact >= first_probe and term.weight.sign() == sum.low.sign() {
-        lone.has(term.fact - first_probe) and term.fact == fact
-      }
-    }
   }
 }
 
