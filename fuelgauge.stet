@@ -34,6 +34,7 @@ pub type Fuel = probe.Fuel
 pub type Permittivity = probe.Permittivity
 pub type Probe = probe.Probe
 pub type Status = probe.Status
+pub type Damping = quantity.Damping
 pub type Quantity = quantity.Quantity
 pub type Axis = tank_table.Axis
 pub type AxisCount = tank_table.AxisCount
@@ -85,6 +86,14 @@ pub Reading is Shown {
     for left_out in @excluded { line.add("; {left_out.name}: {left_out.fault.description}") }
     line
   }
+}
+
+// The same reading, as a damped needle shows it. The quantity moves from last_ml, which the needle
+// last showed, toward this reading's, by the gap divided by the damping and rounded up. If that
+// leaves it outside the bounds, it goes to the nearest one.
+pub fn Reading.damped(take self, last_ml: Milliliters, damping: Damping) -> Reading {
+  :quantity(found) = @outcome else return self
+  Reading { ..self, outcome: :quantity(quantity.damp(found, last_ml, damping)) }
 }
 
 pub type BadProbes = too_few | too_many | same_name(Text)

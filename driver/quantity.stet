@@ -75,6 +75,19 @@ fn liters(ml: Milliliters) -> Text {
   "{ml / 1000}.{(ml % 1000).zero_pad(3)}"
 }
 
+// The needle closes one part in this many of the gap, at each reading.
+pub type Damping = Int where 1 <= it <= 100
+
+// Moves the needle one step from last_ml toward the quantity that was found.
+pub fn damp(found: Quantity, last_ml: Milliliters, damping: Damping) -> Quantity {
+  // The step is rounded up, or the needle would stall short of its mark.
+  gap_ml = found.best_ml - last_ml
+  moved_ml = last_ml + gap_ml.sign() * gap_ml.abs().ceil_div(damping)
+
+  // The needle mustn't lag so far that it shows an amount that the probes have ruled out.
+  Quantity { ..found, best_ml: moved_ml.clamp(found.low_ml, found.high_ml) }
+}
+
 // Returns none if it turns out that no surface in the envelope fits every probe.
 pub fn estimate(
   tank: TankTable,
