@@ -15,7 +15,7 @@ part gauge_rules
 import ./driver/envelope { Layout, ProbeSet, Verdict, max_probes }
 import ./driver/geometry { ExactSurface }
 import ./driver/probe { all_allow, allows, no_probe, none_reads_low, touches_fuel }
-import ./driver/quantity { bounds_fuel_under }
+import ./driver/quantity { bounds_fuel_under, is_damped }
 import ./driver/tank_table
 
 pub type Height = geometry.Height
@@ -92,6 +92,25 @@ pub Reading is Shown {
 // last showed, toward this reading's, by the gap divided by the damping and rounded up. If that
 // leaves it outside the bounds, it goes to the nearest one.
 pub fn Reading.damped(take self, last_ml: Milliliters, damping: Damping) -> Reading {
+  claim never panics
+  claim terminates
+
+  // Only the quantity changes, so the rules about the bounds and the probes still hold. Quantity's
+  // own claim keeps it between its bounds.
+  claim result.excluded == old @excluded and result.statuses == old @statuses
+  claim match old @outcome {
+    :no_reading(_) => result.outcome == old @outcome
+    :quantity(found) =>
+      result.outcome is :quantity(shown) and is_damped(shown, found, last_ml, damping)
+  }
+
+  // Rule 9. It never overshoots, and never moves the wrong way.
+  claim if old @outcome is :quantity(found) and result.outcome is :quantity(shown) {
+    min(last_ml, found.best_ml) <= shown.best_ml <= max(last_ml, found.best_ml)
+  }
+
+  claim if damping == 1 { result == old self }
+
   :quantity(found) = @outcome else return self
   Reading { ..self, outcome: :quantity(quantity.damp(found, last_ml, damping)) }
 }

@@ -199,6 +199,34 @@ internal proof fn steep_tilt_gives_no_reading(gauge: Gauge, timings: Timings, ti
   }
 }
 
+// Rule 10. The same timings and tilt give the same reading. If each damped quantity is passed on,
+// the needle gains at least a milliliter each time, until it shows that reading's own for good.
+internal proof fn needle_settles(
+  reading: Reading,
+  found: Quantity,
+  first_ml: Milliliters,
+  damping: Damping,
+  count: Size,
+) {
+  require reading.outcome == :quantity(found)
+  claim (needle_after(reading, first_ml, damping, count) - found.best_ml).abs()
+    <= max((first_ml - found.best_ml).abs() - count, 0)
+
+  if count > 0 { needle_settles(reading, found, first_ml, damping, count - 1) }
+}
+
+// What the needle shows once it's been given the same reading this many times.
+spec fn needle_after(
+  reading: Reading,
+  first_ml: Milliliters,
+  damping: Damping,
+  count: Size,
+) -> Milliliters {
+  if count == 0 { return first_ml }
+  last_ml = needle_after(reading, first_ml, damping, count - 1)
+  if reading.damped(last_ml, damping).outcome is :quantity(shown) { shown.best_ml } else { last_ml }
+}
+
 spec fn Gauge.is_fair_cross_check(self, before: [Status], after: [Status], tilt: Tilt?) -> Bool {
   require before.size == @probes.size, after.size == @probes.size
 
