@@ -37,7 +37,7 @@ With a tilt:
 - If the rest still disagree, each that could alone be the cause is dropped as "may be fouled by water", even if there's just one. If they disagree after that, there's no reading.
 
 With damping:
-- The caller gives the last quantity, in whole milliliters, and a damping from 1 to 100. The last quantity may be more than the tank holds.
+- The caller gives the last quantity, in whole milliliters, and a damping from 1 to 100. Like any quantity, the last one is from 0 to 1,000,000 L. It may be more than this tank holds.
 - The quantity moves from the last one toward the undamped one, by the gap divided by the damping, rounded up to a whole milliliter, rising or falling. If that leaves it outside the bounds, it's the nearest bound (rule 1).
 - Only the quantity is damped, and it's the one that's printed. The bounds, the fitted surface, the named probes and any reason for no reading are those of the undamped reading.
 - The gauge trusts the last quantity. If a fouled probe raised that before it was left out, the error fades like any other gap.

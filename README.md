@@ -4,7 +4,7 @@ A fuel gauge driver for a tank with 3 to 16 capacitive probes, and a simulated t
 Add it to a Stet program with `stet add PATH/TO/THIS/FOLDER safari/fuelgauge`.
 
 ```stet
-import safari/fuelgauge { ChargeTimer, Circuit, Gauge, Probe, Tilt, avgas }
+import safari/fuelgauge { ChargeTimer, Circuit, Gauge, Milliliters, Probe, Tilt, avgas }
 import safari/fuelgauge/simulator { BoxTank, Rig, slope_of }
 
 fn main() {
@@ -75,6 +75,34 @@ Only surfaces within the tilt count, and a slope that the depths leave open is a
 
 **The gauge trusts the tilt.** A wrong one can get sound probes called fouled, give no reading, or give bounds that miss the fuel, even with nothing named. With 60 L on the level and a pitch of 100, three of the four probes above are called fouled. With 10 L at a pitch of -60, given as -150 with a roll of 16, the demo's gauge shows 6.8 L (3.9 to 9.7) and names a sound probe. If you're unsure of the attitude, as in a turn or while braking, widen the margin or give no tilt.
 
+## Damping the needle
+`reading.damped(last_ml, damping)` gives the same reading as a damped needle would show it, with a tilt or without. `last_ml` is what the needle last showed, and the damping is from 1 to 100. The quantity moves from there toward the undamped one, by the gap divided by the damping, rounded up to a whole milliliter. So a damping of 1 changes nothing. The bounds, the fitted surface and the named probes aren't damped, and no reading stays no reading.
+
+The gauge remembers nothing, so pass each quantity on to the next reading. This goes at the end of `main` above:
+
+```stet
+// There's nothing to damp from until the first quantity. If there's no reading, the last is kept.
+var needle_ml: Milliliters? = none
+for volume_ml in [60_000, 58_000, 58_000, 58_000, 100_000] {
+  rig.surface = tank.settle(volume_ml, slope_of(-5.0))
+  var shown = with ChargeTimer = edit rig { gauge.read(tilt) }
+  if needle_ml is some(last_ml) { shown = shown.damped(last_ml, 4) }
+  if shown.outcome is :quantity(fuel) { needle_ml = fuel.best_ml }
+  Console.print("{shown}")
+}
+```
+```text
+59.9 L (55.6 to 64.6); aft: fouled by water
+59.5 L (53.7 to 62.5); aft: fouled by water
+59.1 L (53.7 to 62.5); aft: fouled by water
+58.9 L (53.7 to 62.6); aft: fouled by water
+94.0 L (93.9 to 106.2); aft: fouled by water
+```
+
+**The needle never lags outside the bounds.** If a step would end outside them, as after the refueling in the last line, it goes straight to the nearest one, whatever the damping.
+
+With 134.5 L standing still on the level, and no tilt, the demo's gauge jumps by over 7 L between readings. With a damping of 10, it moves by no more than 0.9 L at a time, in 200 readings. The damping is per reading, so the more often you read, the sooner the needle settles.
+
 ## Water
 A millimeter of water reads like 80 mm of fuel. Enough of it puts a probe past full, and it's dropped whatever the others read. For the 190 mm probes above, in avgas, 2.5 mm is enough, in any number of them.
 
@@ -110,7 +138,7 @@ Some water still passes for fuel. bench/water.stet measures it on the 144 L tank
 A tilt can't help where the water looks like real fuel at that tilt. On a steep strip, a trace in an empty tank's lowest probe looks like a puddle: 0.8 mm in "aft" at a pitch of -140 reads 14.9 L. And the probes are only judged against each other, so 1 mm in each of the six makes an empty tank on the level read 64.1 L.
 
 ## What's proved
-The main claims are on `Gauge.read` in fuelgauge.stet, and in gauge_rules.stet.
+The main claims are on `Gauge.read` and `Reading.damped` in fuelgauge.stet, and in gauge_rules.stet.
 
 For any timings at all, without a tilt or with any, true or not:
 - If your `ChargeTimer` returns, a reading ends, and doesn't panic.
@@ -120,8 +148,14 @@ For any timings at all, without a tilt or with any, true or not:
 - What an excluded probe read doesn't move the quantity or its bounds, as long as the same probes are excluded. It can change which others the cross-check drops.
 - There's a quantity only if three probes are left, and three are never called too few.
 - A tilt is called too steep exactly when part of it is outside the table and the reference could be timed. Each status then comes from the counts alone, with no cross-check.
-- A quantity comes with a fitted surface exactly when some probe in use is wet. It's then the table's volume under that surface, or the nearest bound. That surface is within the tilt.
+- A quantity comes with a fitted surface exactly when some probe in use is wet. Undamped, it's then the table's volume under that surface, or the nearest bound. That surface is within the tilt.
 - Dry and covered probes only limit that fit. They narrow the ranges of the level and the slopes, and change nothing more if the surface that the depths give in those ranges is within their limits.
+
+For any reading, last quantity and damping:
+- Damping ends, doesn't panic, and changes nothing but the quantity. So what's proved of the bounds and the probes holds for a damped reading too.
+- The quantity takes exactly the step given above, or goes to the nearest bound if that step would end outside them. A damping of 1 changes nothing.
+- It's between the last quantity and the undamped one, and between its bounds.
+- If the reading stays the same and each quantity is passed on, the needle gains at least a milliliter each time, until it shows the undamped quantity exactly. It then stays there.
 
 A probe is *sound* if its count is what an ideal tube would give under a flat surface, for some permittivity in the fuel's range and within the circuit's error, and is fine enough to tell dry from covered. For any such surface, including fractional levels and slopes, that's within the tilt, or within the table's slopes if there's no tilt:
 - **If the probes in use are sound, and the table is within its tolerance, the real volume is between the bounds.** The only other answers are that too few probes are left, or that the tilt is too steep.
@@ -138,7 +172,8 @@ A probe is *sound* if its count is what an ideal tube would give under a flat su
 - An open slope is as near to the tilt as the probes allow.
 - The fitted surface is within every dry or covered probe's limit. Its slopes are whole numbers, so if none of those suit, it can miss by up to a millimeter for each meter from the origin to the farthest probe, along x and y together.
 - Faults are found: enough water, a short or a broken lead drops a probe. The allowed surfaces, the suspects and the probes that a tilt shows to be fouled are exactly those that a slow, exact method finds. With a tilt, the probes' order doesn't change which are named.
+- Damping steadies the needle of the still tank above.
 - The rounded figures are printed with the right digits.
 
 ## What's checked at run time
-A size or a margin outside its type's range, or a slope outside the table that you pass to `volume_ml`, panics where your code gives it. The simulator isn't proved, and keeps its range checks. A `Rig` panics if its gauge has more probes than it does.
+A size, a margin, a last quantity or a damping outside its type's range, or a slope outside the table that you pass to `volume_ml`, panics where your code gives it. The simulator isn't proved, and keeps its range checks. A `Rig` panics if its gauge has more probes than it does.

@@ -1,5 +1,7 @@
 // A day's flying for one wing tank, as its gauge sees it.
-import ../fuelgauge { ChargeTimer, Circuit, Gauge, Position, Probe, Tilt, avgas, jet_a1 }
+import ../fuelgauge {
+  ChargeTimer, Circuit, Gauge, Milliliters, Position, Probe, Tilt, avgas, jet_a1,
+}
 import ../simulator { BoxTank, Rig, slope_of }
 
 fn tube(name: Str, x_mm: Position, y_mm: Position) -> Probe {
@@ -15,6 +17,17 @@ fn show(event: Str, gauge: Gauge, edit rig: Rig, tilt: Tilt? = none) {
 
   Console.print("{event.pad_end(34)}{shown}")
   for probe in reading.excluded { Console.print("  {probe.name}: {probe.fault.description}") }
+}
+
+// Shows the same few readings with and without damping. The needle starts at start_ml.
+fn show_needle(gauge: Gauge, edit rig: Rig, start_ml: Milliliters) {
+  var needle_ml = start_ml
+  for _ in 0..10 {
+    reading = with ChargeTimer = edit rig { gauge.read() }
+    damped = reading.damped(needle_ml, 10)
+    if damped.outcome is :quantity(fuel) { needle_ml = fuel.best_ml }
+    Console.print("  {reading.text().pad_end(32)}{damped}")
+  }
 }
 
 fn main() {
@@ -75,4 +88,8 @@ fn main() {
     show(event, gauge, edit rig)
     show("The same, with the tilt", gauge, edit rig, tilt)
   }
+
+  Console.print("134.5 L standing still, undamped  The same, with a damping of 10")
+  rig = Rig(probes, circuit, avgas, tank.settle(134_500))
+  show_needle(gauge, edit rig, 134_500)
 }

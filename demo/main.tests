@@ -26,5 +26,16 @@ test "the demo's day" {
     30.7 L on a very steep strip      8.6 L (5.1 to 12.1)
       aft right: fouled by water
     The same, with the tilt           no reading: the tilt is beyond the table's slopes
+    134.5 L standing still, undamped  The same, with a damping of 10
+      142.4 L (126.0 to 144.0)        135.3 L (126.0 to 144.0)
+      135.0 L (126.0 to 144.0)        135.3 L (126.0 to 144.0)
+      135.0 L (126.0 to 144.0)        135.2 L (126.0 to 144.0)
+      135.0 L (126.0 to 144.0)        135.2 L (126.0 to 144.0)
+      134.4 L (126.8 to 142.3)        135.1 L (126.8 to 142.3)
+      134.4 L (126.6 to 142.3)        135.1 L (126.6 to 142.3)
+      135.1 L (126.1 to 144.0)        135.1 L (126.1 to 144.0)
+      141.6 L (126.2 to 144.0)        135.7 L (126.2 to 144.0)
+      135.0 L (126.0 to 144.0)        135.7 L (126.0 to 144.0)
+      135.1 L (126.1 to 144.0)        135.6 L (126.1 to 144.0)
     """
 }
