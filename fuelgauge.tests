@@ -447,5 +447,11 @@ test "the bounds hold with every size at its limit" {
   for reading in [gauge.read_from(rig), gauge.read_from(rig, widest)] {
     expect reading.excluded.is_empty()
     expect reading.amount().low_ml <= volume <= reading.amount().high_ml
+
+    // The slowest needle, from either end of the tank, still ends within those bounds.
+    for last_ml in [0, 1_000_000_000] {
+      shown_ml = reading.damped(last_ml, 100).amount().best_ml
+      expect reading.amount().low_ml <= shown_ml <= reading.amount().high_ml
+    }
   }
 }
