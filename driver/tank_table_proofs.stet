@@ -272,6 +272,8 @@ proof fn blend_is_between_rolls(
   // A roll is a pitch of the flipped patch.
   blend_can_be_flipped(patch, pitch, pitch_step, low, roll_step)
   blend_can_be_flipped(patch, pitch, pitch_step, roll, roll_step)
+
+  // The prover finds the high end by itself, but the argument needs all three.
   blend_can_be_flipped(patch, pitch, pitch_step, high, roll_step)
 }
 
