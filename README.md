@@ -140,40 +140,44 @@ A tilt can't help where the water looks like real fuel at that tilt. On a steep 
 ## What's proved
 The main claims are on `Gauge.read` and `Reading.damped` in fuelgauge.stet, and in gauge_rules.stet.
 
-For any timings at all, without a tilt or with any, true or not:
+For any timings at all, with any tilt or none:
 - If your `ChargeTimer` returns, a reading ends, and doesn't panic.
 - The quantity is between its bounds, and the bounds are between empty and the tank's capacity. That still holds once they're rounded for printing, which never narrows the bounds.
-- Each probe's status comes from its own count and the reference's. The cross-check can only change a wet or covered probe to fouled or suspect, and changes nothing if some flat surface fits them all, within the tilt or else the table's slopes.
-- Every probe whose status is excluded is named with its fault, and no other is. No two probes have the same name.
-- What an excluded probe read doesn't move the quantity or its bounds, as long as the same probes are excluded. It can change which others the cross-check drops.
-- There's a quantity only if three probes are left, and three are never called too few.
-- A tilt is called too steep exactly when part of it is outside the table and the reference could be timed. Each status then comes from the counts alone, with no cross-check.
-- A quantity comes with a fitted surface exactly when some probe in use is wet. Undamped, it's then the table's volume under that surface, or the nearest bound. That surface is within the tilt.
-- Dry and covered probes only limit that fit. They narrow the ranges of the level and the slopes, and change nothing more if the surface that the depths give in those ranges is within their limits.
+- Each probe is first judged by its own count and the reference's. Comparing the probes can then only drop a wet or covered one, as fouled or as a suspect. It drops none if some flat surface fits them all, within the tilt or else the table's slopes.
+- `reading.excluded` names every probe that's left out, with its fault, and no other. No two probes have the same name.
+- What an excluded probe read doesn't move the bounds or the undamped quantity, except by deciding which others are left out.
+- There's a quantity only if at least three probes are left, and three are never called too few.
+- If the reference could be timed, a tilt is called too steep exactly when part of it is outside the table. The probes then aren't compared.
+- A quantity comes with a fitted surface exactly when some probe in use is wet, and that surface is within any tilt. The undamped quantity is then the table's volume under it, or the nearest bound.
+- Dry and covered probes narrow the levels and slopes that the fit may take. If the wet probes' own fit then agrees with them, it's used unchanged. How it's moved if it doesn't agree is only tested.
 
 For any reading, last quantity and damping:
-- Damping ends, doesn't panic, and changes nothing but the quantity. So what's proved of the bounds and the probes holds for a damped reading too.
+- Damping ends, doesn't panic, and changes nothing but the quantity. So what's proved of the bounds and the named probes holds for a damped reading too.
 - The quantity takes exactly the step given above, or goes to the nearest bound if that step would end outside them. A damping of 1 changes nothing.
 - It's between the last quantity and the undamped one, and between its bounds.
 - If the reading stays the same and each quantity is passed on, the needle gains at least a milliliter each time, until it shows the undamped quantity exactly. It then stays there.
 
-A probe is *sound* if its count is what an ideal tube would give under a flat surface, for some permittivity in the fuel's range and within the circuit's error, and is fine enough to tell dry from covered. For any such surface, including fractional levels and slopes, that's within the tilt, or within the table's slopes if there's no tilt:
+The rest is about the real fuel. It takes it that the surface is flat, that the reference could be timed, and that the tilt is true or, without one, that the table covers the real slopes.
+
+A probe is *sound* if its count is what an ideal tube would give, within the fuel's range and the circuit's error, and is fine enough to tell dry from covered. The ideal tube has exactly the position and capacitances that you gave. So water, the wrong fuel or a `dry_ff` that's 0.1% off can each make a probe unsound, and the gauge can't always tell.
 - **If the probes in use are sound, and the table is within its tolerance, the real volume is between the bounds.** The only other answers are that too few probes are left, or that the tilt is too steep.
 - A sound probe is taken for a depth only if the surface really crosses it.
 - If every probe is sound, none is left out, and there's a quantity unless the tilt is too steep.
 - If just one probe has a trace of water, a sound probe is never called fouled. It can be dropped as a suspect, but only along with the fouled one.
-- With a tilt, a sound probe is never called fouled, however many others hold water. It can be dropped as a suspect. This takes it that each of the others is sound, reads too high or is condemned by its own count.
+- With a true tilt, a sound probe is never called fouled, however many others hold water. It can be dropped as a suspect.
+
+The last two don't cover a probe that reads too low, unless its own count gets it dropped, as with a broken lead. One that stays in use can get sound probes called fouled.
 
 ## What's only tested
 - A surveyed table is within its tolerance, for the shapes above.
 - The proofs' ideal tube agrees with the simulator's, where water only raises a count. Neither has been compared with a real probe.
-- The bounds aren't needlessly wide, and the fit and the quantity are accurate. The proofs would allow bounds from empty to full.
+- The bounds aren't needlessly wide, and the fit and the quantity are accurate. The proofs would allow bounds from empty to full, and any quantity between them.
 - With sound probes and a true tilt within the table, the bounds lie within those that the same timings give without one.
 - An open slope is as near to the tilt as the probes allow.
 - The fitted surface is within every dry or covered probe's limit. Its slopes are whole numbers, so if none of those suit, it can miss by up to a millimeter for each meter from the origin to the farthest probe, along x and y together.
 - Faults are found: enough water, a short or a broken lead drops a probe. The allowed surfaces, the suspects and the probes that a tilt shows to be fouled are exactly those that a slow, exact method finds. With a tilt, the probes' order doesn't change which are named.
 - Damping steadies the needle of the still tank above.
-- The rounded figures are printed with the right digits.
+- A printed reading has the right digits, and names the excluded probes.
 
 ## What's checked at run time
 A size, a margin, a last quantity or a damping outside its type's range, or a slope outside the table that you pass to `volume_ml`, panics where your code gives it. The simulator isn't proved, and keeps its range checks. A `Rig` panics if its gauge has more probes than it does.
