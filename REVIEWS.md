@@ -1,5 +1,33 @@
 # Reviews
 
+## 2027-01-08, at c5d6f5e
+One small bug, in the reason that's printed for no reading. The two bugs in the review below are still there, since no code has changed. The cases use the same tank, probes and words as that review.
+
+### What was tried
+It looked where the review below didn't, mostly from a separate program that imports the package:
+- The demo and bench/water.stet, which give README.md's figures. bench/main.stet agrees with its times.
+- The tests, built as JavaScript and as Wasm. All 104 pass in each.
+- Every way to short one of the four probes or of the six, or three of the six, from empty to full, at slopes all over the table, with a tilt and without. With three shorted, the bounds were checked too, and always had the fuel.
+- 600,000 scenes with 3 to 8 probes, half with tubes of mixed lengths, each also turned end for end. No fit broke a dry or covered probe's limit, and turning moved the quantity by 0.9 L at most.
+- 900,000 true tilts with margins of 9, 40 and 80, against no tilt. With three or more wet probes, a tilt never made the quantity worse by more than 0.13 L. And 3,000,000 tilts drawn at random, most of them wrong.
+- About 200,000 surveys, in a search that changed the tank and the grid to raise the error. The tanks had floors that slope both ways, bays at different heights, a ridge or a sump. None was over its tolerance, though tapers reached 99.8% of it.
+- 1,000 boxes up to 10 m, surveyed and settled, and tables of up to 10 million entries. The largest table took 2.5 s to survey, and 42 ms to read when empty.
+- The ticket's still tank with 2,000 seeds. With a damping of 10, the largest step was 826 ml.
+
+### Bugs
+**1. With a tilt, the reason for no reading can be false, and it blames the table in place of the tilt.**
+- Input: six, all sound, 15 L at (-60, -20), with `Tilt { pitch: -10, roll: -30, margin: 40 }`. That's 10 short of the real pitch.
+- Right answer: no reading, because no surface within the *tilt* fits the probes. One within the table's slopes does. Without the tilt, the same timings give `15.5 L (12.9 to 18.2)` with nothing named, and a surface at (-60, -20) that's within all six spans.
+- What it did: it printed `no reading: no flat surface within the table's slopes fits the probes`. An instructor would look for bad probes or widen the table, when the attitude is at fault. It's rare: 132 of the 1,500,000 random tilts with six, and none with four. A true tilt can do it too, with water in several probes.
+
+### Gaps, for the owner to decide
+Each could mislead a trainee. None breaks a rule in NOTES.md, and none is in the review below.
+- **With three probes left and no tilt, water in one does twice the harm that README.md's examples for one probe show.** Four, empty and level, with "aft" shorted and 1.2 mm of water in "left", reads `45.0 L (42.0 to 46.9)`, and names only "aft". With 1.1 mm, 10 L reads 43.2 L. A true tilt with a margin of 9 kept both from reading high.
+- **After probes fail, a low tank can read more than double, with sound probes.** Six, with "middle right" and both front probes shorted, 10 L at (0, 40), and no tilt, reads `24.0 L (8.2 to 41.1)`. With a true tilt it's 10.7 L. In the other direction, with both aft probes and "middle left" shorted, 32 L at (-140, -120) reads 0.0 L, with a tilt or without.
+- **A fault in the reference, or in switching channels, moves every probe alike, and nothing is named.** Six, empty and level, with a true tilt. If the reference counts 1% low, it reads `5.4 L (3.3 to 7.6)`, and at 5% low, 12.8 L. If every channel times the reference, it reads `120.0 L (113.2 to 127.2)`, whatever is in the tank.
+- **In a low tank, a fraction of a millimeter gets a sound probe called fouled.** Six, 4 L on the level, no tilt. If "middle left" stands 0.4 mm higher than its `bottom_mm`, "aft left" is called fouled by water. A caller can't avoid that, since `bottom_mm` is a whole number. Slosh does the same: at 10 L, a dip of 2 mm at "middle left" gives no reading.
+- **A full tank gives no reading if the fuel is just past its range.** Six, 144 L, with a permittivity of 1.982 where `avgas` stops at 1.980, has all six called fouled by water.
+
 ## 2027-01-08, at b6fd765
 Two small bugs, both in the fit with a tilt. With sound probes, the bounds always had the real fuel, and nothing panicked.
 
