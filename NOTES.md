@@ -1,7 +1,7 @@
 # Notes
 
 ## Open questions
-- **May a damped needle lag outside the reading's bounds?** Here it may not. The damping's step alone would leave it there after a refueling, or above the capacity if the last quantity was, and rule 1 forbids both. So it goes straight to the nearest bound, and is damped from there: from 100 L, with a damping of 4, README.md's first reading shows 64.5 L and not 90.0 L. Widening the bounds to follow the needle would break rule 8, and only the quantity is meant to be damped.
+None.
 
 ## Rules that always hold
 A tilt is *true* if the real surface's slopes are within it. Rules 1, 3, 4 and 5 hold with any tilt, true or not, and without one. All of them hold with damping too.
@@ -38,6 +38,6 @@ With a tilt:
 
 With damping:
 - The caller gives the last quantity, in whole milliliters, and a damping from 1 to 100. Like any quantity, the last one is from 0 to 1,000,000 L. It may be more than this tank holds.
-- The quantity moves from the last one toward the undamped one, by the gap divided by the damping, rounded up to a whole milliliter, rising or falling. If that leaves it outside the bounds, it's the nearest bound (rule 1).
+- The quantity moves from the last one toward the undamped one, by the gap divided by the damping, rounded up to a whole milliliter, rising or falling. If that leaves it outside the bounds, it's the nearest bound (rule 1). So it never lags outside them, even though one bad reading can then move it at once.
 - Only the quantity is damped, and it's the one that's printed. The bounds, the fitted surface, the named probes and any reason for no reading are those of the undamped reading.
 - The gauge trusts the last quantity. If a fouled probe raised that before it was left out, the error fades like any other gap.
