@@ -1,7 +1,8 @@
 // The surface that's fitted with a tilt, on the 144 L tank.
-import ../fuelgauge { ChargeTimer, Gauge, Probe, Quantity, Reading, Surface, Tilt, avgas }
+import random
+import ../fuelgauge { ChargeTimer, Gauge, Margin, Probe, Quantity, Reading, Surface, Tilt, avgas }
 import ../simulator { Plane, Rig }
-import ./wing { chart, circuit, demo_probes, tank, wall_probes }
+import ./wing { chart, circuit, demo_probes, tank, tube, wall_probes }
 
 // Only the timer's jitter changes from one reading to the next.
 fn read_still(probes: [Probe], surface: Plane, tilt: Tilt?, count: Size = 200) -> List<Reading> {
@@ -40,5 +41,72 @@ test "probes that are spread out set both slopes" {
   for reading in read_still(demo_probes, tank.settle(60_000), tilt) {
     expect fitted(reading).pitch.abs() <= 1 and fitted(reading).roll.abs() <= 1
     expect 59_800 <= amount(reading).best_ml <= 60_200
+  }
+}
+
+// A line through the middle of the tank, at this angle to x.
+data Line { radians: F64 }
+
+// From places or slopes along and across the line, to those along x and y.
+fn Line.to_tank(self, along: F64, across: F64) -> (F64, F64) {
+  (cos, sin) = (@radians.cos(), @radians.sin())
+  (along * cos - across * sin, along * sin + across * cos)
+}
+
+// Two probes on the line, and one or three between them that stand this far off it.
+fn Line.probes(self, offset_mm: Int, edit rng: random.Rng) -> List<Probe> {
+  alongs = [-280.0, 280.0, 0.0, -100.0, 100.0]
+  List.filled_by([3, 5][rng.below(2)], i => {
+    (x, y) = @to_tank(alongs[i], if i < 2 { 0.0 } else { F64(offset_mm) })
+    tube("{i}", whole(x), whole(y))
+  })
+}
+
+// A true tilt, and enough fuel to wet every probe. Its real slopes are these amounts from the
+// tilt's.
+fn Line.scene(
+  self,
+  along: F64,
+  across: F64,
+  margin: Margin,
+  edit rng: random.Rng,
+) -> (Plane, Tilt) {
+  tilt = Tilt { pitch: rng.below(121) - 60, roll: rng.below(121) - 60, margin }
+  (pitch, roll) = @to_tank(along, across)
+  (tank.settle(50_000 + rng.below(40_000), F64(tilt.pitch) + pitch, F64(tilt.roll) + roll), tilt)
+}
+
+fn whole(number: F64) -> Int { number.round().to_int() else panic("{number} isn't an Int") }
+
+fn within(limit: F64, edit rng: random.Rng) -> F64 { limit * (2.0 * rng.float() - 1.0) }
+
+test "near a line in any direction, the depths set the slope along it, and the tilt the other" (
+  seed: u32,
+) {
+  var rng = random.new(seed)
+  line = Line { radians: within(180.0, edit rng).to_radians() }
+  margin = [9, 40, 100][rng.below(3)]
+  along = within(0.6 * F64(margin), edit rng)
+  (real, tilt) = line.scene(along, within(5.0, edit rng), margin, edit rng)
+  (pitch, roll) = line.to_tank(along, 0.0)
+  for reading in read_still(line.probes(rng.below(21), edit rng), real, tilt, 20) {
+    // Half of this is for rounding, and half for the jitter along the line.
+    expect F64(fitted(reading).pitch - tilt.pitch).is_near(pitch, 1.0)
+    expect F64(fitted(reading).roll - tilt.roll).is_near(roll, 1.0)
+  }
+}
+
+test "well off a line in any direction, the depths set both slopes, as they do with no tilt" (
+  seed: u32,
+) {
+  var rng = random.new(seed)
+  line = Line { radians: within(180.0, edit rng).to_radians() }
+  (real, tilt) = line.scene(within(24.0, edit rng), within(24.0, edit rng), 40, edit rng)
+  probes = line.probes(70 + rng.below(200), edit rng)
+  without = read_still(probes, real, none, 20)
+  for i, reading in read_still(probes, real, tilt, 20) {
+    // The two can round differently.
+    expect (fitted(reading).pitch - fitted(without[i]).pitch).abs() <= 1
+    expect (fitted(reading).roll - fitted(without[i]).roll).abs() <= 1
   }
 }
