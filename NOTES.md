@@ -1,7 +1,8 @@
 # Notes
 
 ## Open questions
-None.
+- **How well must the depths fix a slope, to settle it?** Here it's to within 8 mm in a meter, whatever the timer's error does. So with README.md's tubes, three along a wall leave the roll open until the middle one is about 40 mm out of line. Just past that, jitter still moves 10 L by up to 0.6 L. A tighter limit would be steadier, but the demo's three left probes would then stop setting the roll.
+- **Do the probes allow an open slope that only the fuel's range could explain?** Here they don't, unless the timer's error is as wide as the margin. With the middle probe 20 mm out of line, a real roll of 100 and a tilt of (0, 0, 150), the fitted roll is about 80, and not 0.
 
 ## Rules that always hold
 A tilt is *true* if the real surface's slopes are within it. Rules 1, 3, 4 and 5 hold with any tilt, true or not, and without one. All of them hold with damping too.
@@ -32,7 +33,9 @@ A tilt is *true* if the real surface's slopes are within it. Rules 1, 3, 4 and 5
 With a tilt:
 - Its pitch and roll are any whole numbers, and each may be off by its margin either way, ends included. The margin is from 0 to 1000.
 - If any part of it is outside the table's slopes, there's no reading. A probe whose own count condemns it is still named, but none is judged against the others. A missing reference comes before this reason, and too few probes after it.
-- Only surfaces within it count, for the bounds and for the fit. A slope that the probes leave open is as near to the given one as they allow.
+- Only surfaces within it count, for the bounds and for the fit.
+- A slope, in any direction, is open if the timer's error could move it by more than 8 mm in a meter. The depths set any other.
+- An open slope is as near to the given one as the probes allow. If the timer's error could move it by less than the margin, it goes no further than that from the depths' own.
 - Of the probes that their own counts don't condemn, each is "fouled by water" if no surface within the tilt reaches its least height without passing above another's greatest. It's judged against all the others together, so that may be a different probe at different slopes. Their order doesn't matter.
 - If the rest still disagree, each that could alone be the cause is dropped as "may be fouled by water", even if there's just one. If they disagree after that, there's no reading.
 

@@ -65,13 +65,15 @@ A reading usually takes a few microseconds with six probes, and under 100 µs wi
 ## Reading with a tilt
 `gauge.read(Tilt { pitch, roll, margin })` takes the surface's slopes, with the table's signs, and a margin from 0 to 1000 by which each may be off either way. A margin of 9 is about half a degree, and it has to cover your rounding too. A tilt is *true* if the real slopes are within it. It serves one reading.
 
-Only surfaces within the tilt count, and a slope that the depths leave open is as near to the given one as the probes allow. If any part of the tilt is outside the table's slopes, there's no reading, for the reason `:too_steep`. These are the demo's probes, with a true tilt and a margin of 9:
+Only surfaces within the tilt count. If any part of the tilt is outside the table's slopes, there's no reading, for the reason `:too_steep`. These are the demo's probes, with a true tilt and a margin of 9:
 
 | Real fuel | Without a tilt | With one |
 |-|-|-|
 | 10 L on a sloping strip | 10.8 L (3.5 to 18.9) | 10.3 L (7.0 to 13.8) |
 | None, and 0.8 mm of water in a probe | 11.4 L (3.8 to 16.4) | 0.0 L (0.0 to 4.3), and names it |
 | 30.7 L on a strip steeper than the table | 8.6 L (5.1 to 12.1), and names a sound probe | No reading |
+
+The depths set a slope if the timer's error could move it by no more than 8 mm in a meter. Otherwise it's *open*, as it is across a line of probes that runs in any direction, even if they're 20 mm off it. An open slope is as near to the given one as the probes allow, so jitter doesn't move it, and any error in the tilt shows in the quantity. It only stops short if the depths rule the given one out, by more than the timer's error.
 
 **The gauge trusts the tilt.** A wrong one can get sound probes called fouled, give no reading, or give bounds that miss the fuel, even with nothing named. With 60 L on the level and a pitch of 100, three of the four probes above are called fouled. With 10 L at a pitch of -60, given as -150 with a roll of 16, the demo's gauge shows 6.8 L (3.9 to 9.7) and names a sound probe. If you're unsure of the attitude, as in a turn or while braking, widen the margin or give no tilt.
 
@@ -173,7 +175,7 @@ The last two don't cover a probe that reads too low, unless its own count gets i
 - The proofs' ideal tube agrees with the simulator's, where water only raises a count. Neither has been compared with a real probe.
 - The bounds aren't needlessly wide, and the fit and the quantity are accurate. The proofs would allow bounds from empty to full, and any quantity between them.
 - With sound probes and a true tilt within the table, the bounds lie within those that the same timings give without one.
-- An open slope is as near to the tilt as the probes allow.
+- An open slope is as near to the tilt as the probes allow, and the depths set any other.
 - The fitted surface is within every dry or covered probe's limit. Its slopes are whole numbers, so if none of those suit, it can miss by up to a millimeter for each meter from the origin to the farthest probe, along x and y together.
 - Faults are found: enough water, a short or a broken lead drops a probe. The allowed surfaces, the suspects and the probes that a tilt shows to be fouled are exactly those that a slow, exact method finds. With a tilt, the probes' order doesn't change which are named.
 - Damping steadies the needle of the still tank above.

@@ -385,7 +385,7 @@ fn Gauge.conclude(self, statuses: [Status], verdict: Verdict, tilt: Tilt?) -> Ou
   }
 
   if verdict is :agree(allowed)
-      and quantity.estimate(@tank, @probes, statuses, allowed, tilt) is some(found) {
+      and quantity.estimate(@tank, @probes, @fuel, statuses, allowed, tilt) is some(found) {
     return :quantity(found)
   }
 

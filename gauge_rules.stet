@@ -55,7 +55,9 @@ internal proof fn quantity_comes_from_the_fit(gauge: Gauge, timings: Timings, ti
   spec reading = gauge.interpret(timings, tilt)
   claim if reading.outcome is :quantity(found) {
     gauge.solve(reading.statuses, tilt) is :agree(allowed)
-      and quantity.follows_fit(found, gauge.tank, gauge.probes, reading.statuses, allowed, tilt)
+      and quantity.follows_fit(
+        found, gauge.tank, gauge.probes, gauge.fuel, reading.statuses, allowed, tilt,
+      )
   }
 }
 
@@ -78,7 +80,7 @@ internal proof fn excluded_probes_dont_count(gauge: Gauge, a: Timings, b: Timing
   envelope.solve_ignores_faults(gauge.layout, first.statuses, second.statuses, pitches, rolls)
   if gauge.solve(first.statuses, tilt) is :agree(allowed) {
     quantity.estimate_ignores_faults(
-      gauge.tank, gauge.probes, first.statuses, second.statuses, allowed, tilt,
+      gauge.tank, gauge.probes, gauge.fuel, first.statuses, second.statuses, allowed, tilt,
     )
   }
 }

@@ -1,12 +1,16 @@
 // Fits a flat surface through the probes that have a depth, by least squares.
 import ./envelope { Envelope, max_probes }
 import ./geometry { Slope, Span, Surface, Tilt, all_levels }
-import ./probe { Probe, Status, differ_only_in_faults }
+import ./probe { Fuel, Probe, Status, differ_only_in_faults, timer_error_um }
 
 // The slopes are drawn toward the tilt, or else the envelope's middle, about as hard as by two
 // probes 5 mm apart. That settles a slope which the depths leave open, as when they're in a line,
 // and barely moves others.
 const pull_mm2 = 10.0
+
+// With a tilt, a slope is open if the timer's error could move it by more than this many
+// millimeters in a meter, which is nearly half a degree.
+const max_settled_error = 8.0
 
 // Sums over the wet probes, of positions in millimeters and heights (z) in micrometers.
 data Sums {
@@ -22,11 +26,15 @@ data Sums {
 
   // The squares of how far each height may be off.
   doubt: F64 = 0.0,
+
+  // The same, from the timer's error alone.
+  noise: F64 = 0.0,
 }
 
-inline fn Sums.add(edit self, x: F64, y: F64, z: F64, doubt: F64) {
+inline fn Sums.add(edit self, x: F64, y: F64, z: F64, doubt: F64, noise: F64) {
   @count += 1
   @doubt += doubt * doubt
+  @noise += noise * noise
   (@x, @y, @z) = (@x + x, @y + y, @z + z)
   (@xx, @xy, @yy) = (@xx + x * x, @xy + x * y, @yy + y * y)
   (@xz, @yz) = (@xz + x * z, @yz + y * z)
@@ -35,12 +43,18 @@ inline fn Sums.add(edit self, x: F64, y: F64, z: F64, doubt: F64) {
 // The surface that's nearest the depths, of those in the envelope that the dry and covered probes
 // allow. If none with whole slopes suits them all, it's the one that comes closest. Returns none if
 // no probe has a depth.
-pub fn fit(probes: [Probe], statuses: [Status], allowed: Envelope, tilt: Tilt?) -> Surface? {
+pub fn fit(
+  probes: [Probe],
+  fuel: Fuel,
+  statuses: [Status],
+  allowed: Envelope,
+  tilt: Tilt?,
+) -> Surface? {
   require statuses.size == probes.size, probes.size <= max_probes, not allowed.is_empty()
   claim (result is not none) == statuses.any(status => status is :wet(_, _))
   claim if result is some(surface) { allowed.has(surface) }
 
-  sums = wet_sums(probes, statuses)
+  sums = wet_sums(probes, fuel, statuses)
   if sums.count == 0 { return none }
   fit_within(Squares(sums, allowed, tilt), probes, limits_of(statuses), allowed)
 }
@@ -57,6 +71,7 @@ fn fit_within(squares: Squares, probes: [Probe], limits: Limits, allowed: Envelo
 // limits, it's the one that's fitted, whatever they read.
 pub proof fn only_depths_pull(
   probes: [Probe],
+  fuel: Fuel,
   alone: [Status],
   all: [Status],
   allowed: Envelope,
@@ -68,15 +83,17 @@ pub proof fn only_depths_pull(
     if all[i] is :wet(_, _) { alone[i] == all[i] } else { alone[i] is :excluded(_) }
   }
 
-  claim if fit(probes, alone, allowed, tilt) is some(free) and keeps(free, probes, limits_of(all)) {
-    fit(probes, all, allowed, tilt) == free
+  claim if fit(probes, fuel, alone, allowed, tilt) is some(free)
+      and keeps(free, probes, limits_of(all)) {
+    fit(probes, fuel, all, allowed, tilt) == free
   }
 
-  only_depths_are_summed(probes, alone, all)
+  only_depths_are_summed(probes, fuel, alone, all)
 }
 
 pub proof fn fit_ignores_faults(
   probes: [Probe],
+  fuel: Fuel,
   a: [Status],
   b: [Status],
   allowed: Envelope,
@@ -84,18 +101,21 @@ pub proof fn fit_ignores_faults(
 ) {
   require a.size == probes.size, probes.size <= max_probes, differ_only_in_faults(a, b)
   require not allowed.is_empty()
-  claim fit(probes, a, allowed, tilt) == fit(probes, b, allowed, tilt)
+  claim fit(probes, fuel, a, allowed, tilt) == fit(probes, fuel, b, allowed, tilt)
 
-  only_depths_are_summed(probes, a, b)
+  only_depths_are_summed(probes, fuel, a, b)
 }
 
-proof fn only_depths_are_summed(probes: [Probe], a: [Status], b: [Status]) {
+proof fn only_depths_are_summed(probes: [Probe], fuel: Fuel, a: [Status], b: [Status]) {
   require a.size == probes.size, b.size == probes.size
   require every i in 0..probes.size { depth_of(a[i]) == depth_of(b[i]) }
-  claim identical(wet_sums(probes, a), wet_sums(probes, b))
+  claim identical(wet_sums(probes, fuel, a), wet_sums(probes, fuel, b))
 
   prove every n in 0..probes.size + 1 {
-    identical(wet_sums.given(probes, a).after(n).sums, wet_sums.given(probes, b).after(n).sums)
+    identical(
+      wet_sums.given(probes, fuel, a).after(n).sums,
+      wet_sums.given(probes, fuel, b).after(n).sums,
+    )
   }
 }
 
@@ -103,7 +123,7 @@ spec fn depth_of(status: Status) -> Status? {
   if status is :wet(_, _) { status } else { none }
 }
 
-fn wet_sums(probes: [Probe], statuses: [Status]) -> Sums {
+fn wet_sums(probes: [Probe], fuel: Fuel, statuses: [Status]) -> Sums {
   require statuses.size == probes.size
   claim result.count == statuses.count(status => status is :wet(_, _))
 
@@ -115,6 +135,7 @@ fn wet_sums(probes: [Probe], statuses: [Status]) -> Sums {
         F64(probes[i].y_mm),
         F64(height),
         F64(span.high - span.low) / 2.0,
+        timer_error_um(probes[i], fuel, span),
       )
     }
   }
@@ -194,7 +215,29 @@ fn Squares.new(sums: Sums, allowed: Envelope, tilt: Tilt?) -> Squares {
   // The depths are in doubt, and whole slopes can be half of one from the best. Both outweigh the
   // pull, so a search would go far from the tilt just to make them smaller.
   leeway = tilt.map(_ => sums.doubt + (xx + 2.0 * xy.abs() + yy) / 4.0)
-  Squares { count, x, y, z, pitch, roll, xx, xy, yy, leeway }
+  squares = Squares { count, x, y, z, pitch, roll, xx, xy, yy, leeway }
+  if tilt is some(given) { squares.toward(given, sums.noise) } else { squares }
+}
+
+// Moves any open slope toward the tilt's. Probes can be nearly in a line in any direction, so this
+// takes the slopes along and across the line that they're nearest to. Neither affects the other.
+fn Squares.toward(self, tilt: Tilt, noise: F64) -> Squares {
+  angle = (2.0 * @xy).atan2(@xx - @yy) / 2.0
+  (cos, sin) = (angle.cos(), angle.sin())
+  var pitch = @pitch, roll = @roll
+  for (dx, dy) in [(cos, sin), (-sin, cos)] {
+    // The most that the timer's error can move the slope in this direction.
+    error = (noise / (@xx * dx * dx + 2.0 * @xy * dx * dy + @yy * dy * dy)).sqrt()
+    if error <= max_settled_error { continue }
+
+    // The depths still rule out a slope that's further from theirs than that. But if the error is
+    // wider than the margin, they add nothing to the tilt.
+    gap = (F64(tilt.pitch) - @pitch) * dx + (F64(tilt.roll) - @roll) * dy
+    step = if error < F64(tilt.margin) { min(max(gap, -error), error) } else { gap }
+    (pitch, roll) = (pitch + step * dx, roll + step * dy)
+  }
+
+  Squares { ..self, pitch, roll }
 }
 
 fn Squares.best_level(self, pitch: Slope, roll: Slope) -> F64 {

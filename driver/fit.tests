@@ -1,6 +1,9 @@
 import random
 import ./geometry { Height }
 
+// With this fuel, all of a span is the timer's error.
+const exact = Fuel { lowest: 2000, highest: 2000 }
+
 const wide = Envelope {
   level_um: Span { low: -500_000, high: 500_000 },
   pitch: Span { low: -100, high: 100 },
@@ -15,7 +18,7 @@ fn fit_square(statuses: [Status], allowed: Envelope = wide, tilt: Tilt? = none) 
     Probe { name: "", x_mm, y_mm, bottom_mm: 0, length_mm: 200, dry_ff: 100_000 }
   })
 
-  fit(probes, statuses, allowed, tilt)
+  fit(probes, exact, statuses, allowed, tilt)
 }
 
 const sloping = Surface { level_um: 50_000, pitch: 50, roll: -20 }
@@ -65,7 +68,7 @@ test "an open slope doesn't leave the tilt for one that rounds better" {
 
   // The depths would be met exactly by a pitch of 1 and a roll of -10.
   tilt = Tilt { pitch: 0, roll: 0, margin: 50 }
-  expect fit(probes, [near(9000), near(9000), :dry(7200)], wide, tilt) is some(fitted)
+  expect fit(probes, exact, [near(9000), near(9000), :dry(7200)], wide, tilt) is some(fitted)
     and (fitted.pitch, fitted.roll) == (0, -4)
 }
 
@@ -119,7 +122,7 @@ test "the fit is as good as any surface that the envelope and the probes allow" 
   }
 
   least = costs.min_by(cost => cost) else return
-  fitted = fit(probes, statuses, allowed, none) else panic("the first probe is wet")
+  fitted = fit(probes, exact, statuses, allowed, none) else panic("the first probe is wet")
 
   // Rounding the best fit to whole numbers can cost this much, with probes so near the origin.
   rounding = 5.0 + 100.25 * F64(statuses.count(status => status is :wet(_, _)))

@@ -146,6 +146,14 @@ fn classify(probe: Probe, fuel: Fuel, measured: Capacitance) -> Status {
   :wet(height_at(probe, (least_gain + most_gain) / 2, fuel.typical()), Span { low, high })
 }
 
+// How far the timer's error alone can put a wet probe's height off, either way. The rest of its
+// span is for the fuel's range, so this takes that back out.
+pub fn timer_error_um(probe: Probe, fuel: Fuel, span: Span) -> F64 {
+  least = (span.low - probe.bottom_mm * 1000) * (fuel.highest - 1000)
+  most = (span.high - probe.bottom_mm * 1000) * (fuel.lowest - 1000)
+  F64(most - least) / F64(2 * (fuel.typical() - 1000))
+}
+
 // The height, rounded down, at which fuel adds gain_ff to a tube's capacitance.
 fn height_at(probe: Probe, gain_ff: Int, permittivity: Permittivity) -> Level {
   require 0 <= gain_ff <= probe.dry_ff * (permittivity - 1000) / 1000

@@ -50,3 +50,11 @@ test "jitter widens the span" {
 test "a clock that's too slow to tell dry from covered gives no height" {
   expect sense(tube, exact, circuit, 3, 4) == :excluded(:too_coarse)
 }
+
+test "the timer's error is the same, whatever the fuel's range adds to a span" {
+  fuel = each(exact, vague)
+  :wet(_, span) = status_at(fuel, each(125_000, 170_000)) else panic("the tube is wet")
+
+  // The two counts can each be off by a tick, which comes to two femtofarads.
+  expect timer_error_um(tube, fuel, span).is_near(4.0, 1.0)
+}

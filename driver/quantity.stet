@@ -5,7 +5,7 @@ part quantity_proofs
 import ./envelope { Envelope, max_probes }
 import ./fit { fit, fit_ignores_faults }
 import ./geometry { ExactSurface, Position, Span, Surface, Tilt }
-import ./probe { Probe, Status, all_allow, differ_only_in_faults, no_probe }
+import ./probe { Fuel, Probe, Status, all_allow, differ_only_in_faults, no_probe }
 import ./tank_table { Milliliters, TankTable, Volumes }
 
 // The amount to show, between the least and the most that there could be. The surface is the one
@@ -31,13 +31,17 @@ pub spec fn follows_fit(
   found: Quantity,
   tank: TankTable,
   probes: [Probe],
+  fuel: Fuel,
   statuses: [Status],
   allowed: Envelope,
   tilt: Tilt?,
 ) -> Bool {
   require statuses.size == probes.size, probes.size <= max_probes
 
-  if allowed.is_empty() or found.surface != fit(probes, statuses, allowed, tilt) { return false }
+  if allowed.is_empty() or found.surface != fit(probes, fuel, statuses, allowed, tilt) {
+    return false
+  }
+
   fitted = found.surface else return true
   tank.grid.covers(fitted.pitch, fitted.roll)
     and found.best_ml == min(max(tank.volume_ml(fitted), found.low_ml), found.high_ml)
@@ -108,6 +112,7 @@ pub fn damp(found: Quantity, last_ml: Milliliters, damping: Damping) -> Quantity
 pub fn estimate(
   tank: TankTable,
   probes: [Probe],
+  fuel: Fuel,
   statuses: [Status],
   allowed: Envelope,
   tilt: Tilt?,
@@ -120,7 +125,9 @@ pub fn estimate(
     (found.surface is not none) == statuses.any(status => status is :wet(_, _))
   }
 
-  claim if result is some(found) { follows_fit(found, tank, probes, statuses, allowed, tilt) }
+  claim if result is some(found) {
+    follows_fit(found, tank, probes, fuel, statuses, allowed, tilt)
+  }
 
   // The bounds have whatever the tank could hold under any surface that the probes allow.
   claim every surface: ExactSurface {
@@ -141,7 +148,7 @@ pub fn estimate(
   high_ml = min(volumes.most_ml + tank.tolerance_ml, tank.capacity_ml)
   low_ml = (volumes.least_ml - tank.tolerance_ml).clamp(0, high_ml)
 
-  surface = fit(probes, statuses, allowed, tilt)
+  surface = fit(probes, fuel, statuses, allowed, tilt)
   best_ml = match surface {
     // The fit may pass outside a wet probe's span, and the bounds are for surfaces that don't.
     some(fitted) => tank.volume_ml(fitted).clamp(low_ml, high_ml)

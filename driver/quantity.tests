@@ -2,6 +2,8 @@ import ./envelope { Layout }
 import ./geometry { Height }
 import ./tank_table { Axis, Grid }
 
+const fuel = Fuel { lowest: 1900, highest: 1980 }
+
 // This tank holds a liter for each of its 100 mm, at any slope, so a micrometer is a milliliter.
 // Its first probe is at the origin.
 fn even_tank() -> (TankTable, List<Probe>) {
@@ -20,7 +22,7 @@ fn estimate_from(statuses: [Status]) -> Quantity {
   (tank, probes) = even_tank()
   limit = Span { low: -100, high: 100 }
   :agree(allowed) = Layout(probes).solve(statuses, limit, limit) else panic("they disagree")
-  estimate(tank, probes, statuses, allowed, none) else panic("no surface fits")
+  estimate(tank, probes, fuel, statuses, allowed, none) else panic("no surface fits")
 }
 
 fn wet(height: Height) -> Status {
@@ -46,7 +48,7 @@ test "there's no quantity if the envelope has no surface that the probes allow" 
   level = Span { low: 0, high: 0 }
   allowed = Envelope { level_um: level, pitch: each(level, Span { low: 1, high: 0 }), roll: level }
   tilt: Tilt? = each(none, Tilt { pitch: 0, roll: 0, margin: 1 })
-  expect estimate(tank, probes, [wet(50_000); 3], allowed, tilt) is none
+  expect estimate(tank, probes, fuel, [wet(50_000); 3], allowed, tilt) is none
 }
 
 test "gentle slopes narrow the levels from both ends" {

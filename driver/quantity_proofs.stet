@@ -21,6 +21,7 @@ proof fn rise_is_bounded(slopes: Span, distance_mm: Position, slope: Int, unit: 
 pub proof fn estimate_ignores_faults(
   tank: TankTable,
   probes: [Probe],
+  fuel: Fuel,
   a: [Status],
   b: [Status],
   allowed: Envelope,
@@ -29,8 +30,9 @@ pub proof fn estimate_ignores_faults(
   require a.size == probes.size, probes.size <= max_probes, differ_only_in_faults(a, b)
   require allowed.pitch.is_within(tank.grid.pitches.span())
   require allowed.roll.is_within(tank.grid.rolls.span())
-  claim estimate(tank, probes, a, allowed, tilt) == estimate(tank, probes, b, allowed, tilt)
+  claim estimate(tank, probes, fuel, a, allowed, tilt)
+    == estimate(tank, probes, fuel, b, allowed, tilt)
 
-  if not allowed.is_empty() { fit_ignores_faults(probes, a, b, allowed, tilt) }
+  if not allowed.is_empty() { fit_ignores_faults(probes, fuel, a, b, allowed, tilt) }
   prove heights_of(a) == heights_of(b)
 }

@@ -44,6 +44,21 @@ test "probes that are spread out set both slopes" {
   }
 }
 
+test "an open slope is the tilt's, wherever the real one is within it" {
+  (real, tilt) = (tank.settle(10_000, 0.0, each(-9.0, 9.0)), Tilt { pitch: 0, roll: 0, margin: 9 })
+  for reading in read_still(wall_probes(each(-197, -180)), real, tilt) {
+    expect fitted(reading).roll == 0
+  }
+}
+
+// The timer's error could move this roll by 20, and its jitter does by up to 10.
+test "an open slope doesn't follow a wide tilt further than the timer's error allows" {
+  (real, tilt) = (tank.settle(60_000, 0.0, 100.0), Tilt { pitch: 0, roll: 0, margin: 150 })
+  for reading in read_still(wall_probes(-180), real, tilt) {
+    expect 70 <= fitted(reading).roll <= 90
+  }
+}
+
 // A line through the middle of the tank, at this angle to x.
 data Line { radians: F64 }
 
