@@ -2,7 +2,7 @@
 import random
 import ../fuelgauge { ChargeTimer, Gauge, Margin, Probe, Quantity, Reading, Surface, Tilt, avgas }
 import ../simulator { Plane, Rig }
-import ./wing { chart, circuit, demo_probes, tank, tube, wall_probes }
+import ./wing { chart, circuit, demo_probes, readme_probes, tank, tube, wall_probes }
 
 // Only the timer's jitter changes from one reading to the next.
 fn read_still(probes: [Probe], surface: Plane, tilt: Tilt?, count: Size = 200) -> List<Reading> {
@@ -56,6 +56,31 @@ test "an open slope doesn't follow a wide tilt further than the timer's error al
   (real, tilt) = (tank.settle(60_000, 0.0, 100.0), Tilt { pitch: 0, roll: 0, margin: 150 })
   for reading in read_still(wall_probes(-180), real, tilt) {
     expect 70 <= fitted(reading).roll <= 90
+  }
+}
+
+fn agrees_with_all(probes: [Probe], reading: Reading) -> Bool {
+  for i, probe in probes {
+    height = fitted(reading).height_um(probe.x_mm, probe.y_mm)
+    if not reading.statuses[i].span().has(height) { return false }
+  }
+
+  true
+}
+
+test "the fitted surface agrees with the wet probes, where a dry one stops it" {
+  tilt = Tilt { pitch: -80, roll: 0, margin: 9 }
+  for reading in read_still(readme_probes, tank.settle(14_000, -80.0, -9.0), tilt) {
+    expect reading.excluded.is_empty() and agrees_with_all(readme_probes, reading)
+    expect 13_500 <= amount(reading).best_ml <= 14_500
+  }
+}
+
+test "the fitted surface agrees with the wet probes, where a covered one stops it" {
+  tilt = Tilt { pitch: -40, roll: 80, margin: 40 }
+  for reading in read_still(readme_probes, tank.settle(130_000, 0.0, 120.0), tilt) {
+    expect reading.excluded.is_empty() and agrees_with_all(readme_probes, reading)
+    expect 128_500 <= amount(reading).best_ml <= 131_500
   }
 }
 
