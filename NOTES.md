@@ -17,6 +17,7 @@ A tilt is *true* if the real surface's slopes are within it. Rules 1, 3, 4 and 5
 8. If every probe is sound, and the tilt is true and within the table, the bounds lie within those that the same timings give without a tilt.
 9. A damped quantity is between the last one and the undamped one, ends included.
 10. If the timings and the tilt stay the same, and each damped quantity is passed on to the next reading, the needle reaches the undamped quantity exactly, and stays there.
+11. With a tilt, true or not, if some surface with whole slopes within it agrees with every probe in use, so does the fitted one.
 
 ## Other rules
 - A dry or covered probe counts as a good one.

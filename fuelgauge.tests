@@ -313,6 +313,49 @@ test "a true tilt keeps sound probes and the real volume, and never widens the b
   }
 }
 
+// How far the surface is outside the span of the probe that it misses most.
+fn miss_um(surface: Surface, probes: [Probe], statuses: [Status]) -> Int {
+  var worst = 0
+  for i, tube in probes {
+    (height, span) = (surface.height_um(tube.x_mm, tube.y_mm), statuses[i].span())
+    worst = max(worst, max(span.low - height, height - span.high))
+  }
+
+  worst
+}
+
+// Tries every whole slope within the tilt, at the lowest level that no probe is above.
+fn can_agree(tilt: Tilt, probes: [Probe], statuses: [Status]) -> Bool {
+  for pitch in tilt.pitch - tilt.margin..=tilt.pitch + tilt.margin {
+    for roll in tilt.roll - tilt.margin..=tilt.roll + tilt.margin {
+      var level_um = -geometry.max_level_um
+      for i, tube in probes {
+        level_um = max(level_um, statuses[i].span().low - pitch * tube.x_mm - roll * tube.y_mm)
+      }
+
+      if miss_um(Surface { level_um, pitch, roll }, probes, statuses) == 0 { return true }
+    }
+  }
+
+  false
+}
+
+test "with a tilt, the fit only misses a probe if whole slopes must, and not by much" (seed: u32) {
+  set_time_limit(120s)
+  var rng = random.new(seed)
+  for trial in trials(seed) {
+    (probes, tilt) = (trial.gauge.probes, trial.true_tilt(edit rng))
+    rig = if rng.below(2) == 0 { trial.rig } else { trial.fouled_rig(edit rng) }
+    reading = trial.gauge.read_from(rig, tilt)
+    :quantity(found) = reading.outcome else continue
+    missed_um = miss_um(found.surface else continue, probes, reading.statuses)
+    if missed_um == 0 { continue }
+
+    expect not can_agree(tilt, probes, reading.statuses)
+    expect probes.any(tube => missed_um <= tube.x_mm.abs() + tube.y_mm.abs())
+  }
+}
+
 // The trial's rig, with traces of water in any number of its probes.
 fn Trial.fouled_rig(self, edit rng: random.Rng) -> Rig {
   var rig = @rig

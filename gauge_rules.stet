@@ -229,6 +229,24 @@ spec fn needle_after(
   if reading.damped(last_ml, damping).outcome is :quantity(shown) { shown.best_ml } else { last_ml }
 }
 
+// Rule 11. If some surface with whole slopes within the tilt agrees with every probe in use, so
+// does the fitted one. The tilt needn't be true, or the probes sound.
+internal proof fn fit_agrees_with_the_probes(
+  gauge: Gauge,
+  timings: Timings,
+  tilt: Tilt,
+  other: Surface,
+) {
+  spec reading = gauge.interpret(timings, tilt)
+
+  require geometry.is_true(tilt, as_exact(other))
+  require all_allow(gauge.probes, reading.statuses, as_exact(other), no_probe)
+
+  claim if reading.outcome is :quantity(found) and found.surface is some(fitted) {
+    all_allow(gauge.probes, reading.statuses, as_exact(fitted), no_probe)
+  }
+}
+
 spec fn Gauge.is_fair_cross_check(self, before: [Status], after: [Status], tilt: Tilt?) -> Bool {
   require before.size == @probes.size, after.size == @probes.size
 

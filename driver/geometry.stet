@@ -45,6 +45,10 @@ pub spec fn ExactSurface.height_um(self, x_mm: Int, y_mm: Int) -> Int {
   @level_um + @pitch * x_mm + @roll * y_mm
 }
 
+pub spec fn as_exact(surface: Surface) -> ExactSurface {
+  ExactSurface { level_um: surface.level_um, pitch: surface.pitch, roll: surface.roll, unit: 1 }
+}
+
 // Whether the span has the fraction value / unit.
 internal spec fn Span.holds(self, value: Int, unit: Int) -> Bool {
   @low * unit <= value <= @high * unit
