@@ -35,6 +35,7 @@ With a tilt:
 - Its pitch and roll are any whole numbers, and each may be off by its margin either way, ends included. The margin is from 0 to 1000.
 - If any part of it is outside the table's slopes, there's no reading. A probe whose own count condemns it is still named, but none is judged against the others. A missing reference comes before this reason, and too few probes after it.
 - Only surfaces within it count, for the bounds and for the fit.
+- If the probes rule out the slopes that the fit would take, it takes the nearest whole ones that they allow. If there are none, it takes those that come closest to agreeing.
 - A slope, in any direction, is open if the timer's error could move it by more than 8 mm in a meter. The depths set any other.
 - An open slope is as near to the given one as the probes allow. If the timer's error could move it by less than the margin, it goes no further than that from the depths' own.
 - Of the probes that their own counts don't condemn, each is "fouled by water" if no surface within the tilt reaches its least height without passing above another's greatest. It's judged against all the others together, so that may be a different probe at different slopes. Their order doesn't matter.

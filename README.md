@@ -60,7 +60,7 @@ Pitch and roll are how far the fuel surface rises along the tank's x and y, in m
 
 With fewer than three wet probes, the slopes are partly a guess. Without a tilt, the gauge takes the middle of what the probes allow, and the quantity can jump within its bounds. On nearly level ground, the demo's gauge shows 136.2 L for 138 L, and then 142.7 L for 136 L.
 
-A reading usually takes a few microseconds with six probes, and under 100 µs with sixteen (bench/main.stet). One whose fit runs into a dry or covered probe can take over ten times as long. A tilt can about double the usual time with six probes or more.
+A reading usually takes a few microseconds with six probes, and under 100 µs with sixteen (bench/main.stet). One whose fit runs into a probe's limit can take over ten times as long. A tilt can about double the usual time with six probes or more.
 
 ## Reading with a tilt
 `gauge.read(Tilt { pitch, roll, margin })` takes the surface's slopes, with the table's signs, and a margin from 0 to 1000 by which each may be off either way. A margin of 9 is about half a degree, and it has to cover your rounding too. A tilt is *true* if the real slopes are within it. It serves one reading.
@@ -74,6 +74,8 @@ Only surfaces within the tilt count. If any part of the tilt is outside the tabl
 | 30.7 L on a strip steeper than the table | 8.6 L (5.1 to 12.1), and names a sound probe | No reading |
 
 The depths set a slope if the timer's error could move it by no more than 8 mm in a meter. Otherwise it's *open*, as it is across a line of probes that runs in any direction, even if they're 20 mm off it. An open slope is as near to the given one as the probes allow, so jitter doesn't move it, and any error in the tilt shows in the quantity. It only stops short if the depths rule the given one out, by more than the timer's error.
+
+The fitted surface agrees with every probe in use, if any with whole slopes within the tilt does. It's then within each wet probe's span, no higher than a dry one allows, and no lower than a covered one does. If none does, there's still a quantity, and the surface misses a probe by no more than a millimeter for each meter from the origin to the farthest probe, along x and y together. That's 0.72 mm for the demo's probes.
 
 **The gauge trusts the tilt.** A wrong one can get sound probes called fouled, give no reading, or give bounds that miss the fuel, even with nothing named. With 60 L on the level and a pitch of 100, three of the four probes above are called fouled. With 10 L at a pitch of -60, given as -150 with a roll of 16, the demo's gauge shows 6.8 L (3.9 to 9.7) and names a sound probe. If you're unsure of the attitude, as in a turn or while braking, widen the margin or give no tilt.
 
@@ -129,7 +131,7 @@ Some water still passes for fuel. bench/water.stet measures it on the 144 L tank
 | One of the demo's six | None | 0.90 mm | 11.0 L | 8.9 L |
 | | 10 L | 0.15 mm | 3.6 L | 1.2 L |
 | | 60 L | 0.20 mm | 2.8 L | 1.0 L |
-| | 120 L | 0.30 mm | 5.4 L | 3.1 L |
+| | 120 L | 0.30 mm | 5.1 L | 3.1 L |
 | One of the four above | None | 1.00 mm | 20.0 L | 17.9 L |
 | | 10 L | 0.40 mm | 9.5 L | 7.2 L |
 | | 60 L | 0.15 mm | 3.0 L | 1.1 L |
@@ -151,7 +153,8 @@ For any timings at all, with any tilt or none:
 - There's a quantity only if at least three probes are left, and three are never called too few.
 - If the reference could be timed, a tilt is called too steep exactly when part of it is outside the table. The probes then aren't compared.
 - A quantity comes with a fitted surface exactly when some probe in use is wet, and that surface is within any tilt. The undamped quantity is then the table's volume under it, or the nearest bound.
-- Dry and covered probes narrow the levels and slopes that the fit may take. If the wet probes' own fit then agrees with them, it's used unchanged. How it's moved if it doesn't agree is only tested.
+- Dry and covered probes narrow the levels and slopes that the fit may take. If the wet probes' own fit then agrees with them, it's used unchanged.
+- With a tilt, if some surface with whole slopes within it agrees with every probe in use, so does the fitted one. Which of those it takes is only tested.
 
 For any reading, last quantity and damping:
 - Damping ends, doesn't panic, and changes nothing but the quantity. So what's proved of the bounds and the named probes holds for a damped reading too.
@@ -176,7 +179,8 @@ The last two don't cover a probe that reads too low, unless its own count gets i
 - The bounds aren't needlessly wide, and the fit and the quantity are accurate. The proofs would allow bounds from empty to full, and any quantity between them.
 - With sound probes and a true tilt within the table, the bounds lie within those that the same timings give without one.
 - An open slope is as near to the tilt as the probes allow, and the depths set any other.
-- The fitted surface is within every dry or covered probe's limit. Its slopes are whole numbers, so if none of those suit, it can miss by up to a millimeter for each meter from the origin to the farthest probe, along x and y together.
+- Without a tilt, the fitted surface is within every dry or covered probe's limit, if whole slopes allow that.
+- If no whole slopes suit, with a tilt or without, it misses a limit by no more than a millimeter for each meter from the origin to the farthest probe, along x and y together.
 - Faults are found: enough water, a short or a broken lead drops a probe. The allowed surfaces, the suspects and the probes that a tilt shows to be fouled are exactly those that a slow, exact method finds. With a tilt, the probes' order doesn't change which are named.
 - Damping steadies the needle of the still tank above.
 - A printed reading has the right digits, and names the excluded probes.

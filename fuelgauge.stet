@@ -13,6 +13,7 @@ must only panic explicitly
 part gauge_rules
 
 import ./driver/envelope { Layout, ProbeSet, Verdict, max_probes }
+import ./driver/fit
 import ./driver/geometry { ExactSurface, as_exact }
 import ./driver/probe { all_allow, allows, no_probe, none_reads_low, touches_fuel }
 import ./driver/quantity { bounds_fuel_under, is_damped }

@@ -245,6 +245,16 @@ internal proof fn fit_agrees_with_the_probes(
   claim if reading.outcome is :quantity(found) and found.surface is some(fitted) {
     all_allow(gauge.probes, reading.statuses, as_exact(fitted), no_probe)
   }
+
+  quantity_comes_from_the_fit(gauge, timings, tilt)
+  prove fit.agrees(other, gauge.probes, reading.statuses)
+  if reading.outcome is :quantity(found)
+      and found.surface is some(fitted)
+      and gauge.solve(reading.statuses, tilt) is :agree(allowed) {
+    prove allowed.holds(as_exact(other))
+    prove allowed.has(other)
+    prove fit.agrees(fitted, gauge.probes, reading.statuses)
+  }
 }
 
 spec fn Gauge.is_fair_cross_check(self, before: [Status], after: [Status], tilt: Tilt?) -> Bool {

@@ -1,11 +1,14 @@
 // Fits a flat surface through the probes that have a depth, by least squares.
+
+part fit_proofs
+
 import ./envelope { Envelope, max_probes }
 import ./geometry { Slope, Span, Surface, Tilt, all_levels }
 import ./probe { Fuel, Probe, Status, differ_only_in_faults, timer_error_um }
 
 // The slopes are drawn toward the tilt, or else the envelope's middle, about as hard as by two
-// probes 5 mm apart. That settles a slope which the depths leave open, as when they're in a line,
-// and barely moves others.
+// probes 5 mm apart. That decides a slope which the depths say nothing of, as when they're in a
+// line, and barely moves others.
 const pull_mm2 = 10.0
 
 // With a tilt, a slope is open if the timer's error could move it by more than this many
@@ -24,16 +27,12 @@ data Sums {
   xz: F64 = 0.0,
   yz: F64 = 0.0,
 
-  // The squares of how far each height may be off.
-  doubt: F64 = 0.0,
-
-  // The same, from the timer's error alone.
+  // The squares of how far the timer's error can put each height off.
   noise: F64 = 0.0,
 }
 
-inline fn Sums.add(edit self, x: F64, y: F64, z: F64, doubt: F64, noise: F64) {
+inline fn Sums.add(edit self, x: F64, y: F64, z: F64, noise: F64) {
   @count += 1
-  @doubt += doubt * doubt
   @noise += noise * noise
   (@x, @y, @z) = (@x + x, @y + y, @z + z)
   (@xx, @xy, @yy) = (@xx + x * x, @xy + x * y, @yy + y * y)
@@ -41,8 +40,8 @@ inline fn Sums.add(edit self, x: F64, y: F64, z: F64, doubt: F64, noise: F64) {
 }
 
 // The surface that's nearest the depths, of those in the envelope that the dry and covered probes
-// allow. If none with whole slopes suits them all, it's the one that comes closest. Returns none if
-// no probe has a depth.
+// allow. With a tilt, the wet ones have to allow it too. If none with whole slopes suits them all,
+// it's the one that comes closest. Returns none if no probe has a depth.
 pub fn fit(
   probes: [Probe],
   fuel: Fuel,
@@ -53,18 +52,25 @@ pub fn fit(
   require statuses.size == probes.size, probes.size <= max_probes, not allowed.is_empty()
   claim (result is not none) == statuses.any(status => status is :wet(_, _))
   claim if result is some(surface) { allowed.has(surface) }
+  claim every other: Surface {
+    if tilt is not none and allowed.has(other) and agrees(other, probes, statuses) {
+      if result is some(surface) { agrees(surface, probes, statuses) }
+    }
+  }
 
   sums = wet_sums(probes, fuel, statuses)
   if sums.count == 0 { return none }
-  fit_within(Squares(sums, allowed, tilt), probes, limits_of(statuses), allowed)
-}
+  squares = Squares(sums, allowed, tilt)
 
-fn fit_within(squares: Squares, probes: [Probe], limits: Limits, allowed: Envelope) -> Surface {
-  require probes.size <= max_probes, not allowed.is_empty()
-  claim allowed.has(result)
+  // The wet probes' own fit comes first, so that the others only move it if they rule it out.
+  var own = squares.least_in(allowed)
+  if tilt is not none and not keeps(own, probes, limits_of(statuses, :wet)) {
+    own = squares.search(probes, limits_of(statuses, :wet), allowed)
+  }
 
-  free = squares.least_in(allowed)
-  if keeps(free, probes, limits) { free } else { squares.search(probes, limits, allowed) }
+  if keeps(own, probes, limits_of(statuses, :dry_or_covered)) { return own }
+  limiting: Limiting = if tilt is none { :dry_or_covered } else { :all }
+  squares.search(probes, limits_of(statuses, limiting), allowed)
 }
 
 // Dry and covered probes don't pull. If the surface that the depths give alone is within their
@@ -84,11 +90,13 @@ pub proof fn only_depths_pull(
   }
 
   claim if fit(probes, fuel, alone, allowed, tilt) is some(free)
-      and keeps(free, probes, limits_of(all)) {
+      and keeps(free, probes, limits_of(all, :dry_or_covered)) {
     fit(probes, fuel, all, allowed, tilt) == free
   }
 
   only_depths_are_summed(probes, fuel, alone, all)
+  prove limits_of(alone, :wet) == limits_of(all, :wet)
+  prove limits_of(alone, :dry_or_covered) == no_limits
 }
 
 pub proof fn fit_ignores_faults(
@@ -130,29 +138,35 @@ fn wet_sums(probes: [Probe], fuel: Fuel, statuses: [Status]) -> Sums {
   var sums = Sums {}
   for i, status in statuses {
     if status is :wet(height, span) {
-      sums.add(
-        F64(probes[i].x_mm),
-        F64(probes[i].y_mm),
-        F64(height),
-        F64(span.high - span.low) / 2.0,
-        timer_error_um(probes[i], fuel, span),
-      )
+      noise = timer_error_um(probes[i], fuel, span)
+      sums.add(F64(probes[i].x_mm), F64(probes[i].y_mm), F64(height), noise)
     }
   }
 
   sums
 }
 
-// The heights that each dry or covered probe allows. Any other probe allows them all.
+// The probes that limit a fit.
+type Limiting = wet | dry_or_covered | all
+
+fn Limiting.has(self, status: Status) -> Bool {
+  match self {
+    :wet => status is :wet(_, _)
+    :dry_or_covered => status is :dry(_) | :covered(_)
+    :all => true
+  }
+}
+
+// The heights that each of those probes allows. Any other probe allows them all.
 type Limits = [Span; max_probes]
 
 const no_limits: Limits = [Span.unknown(); max_probes]
 
-fn limits_of(statuses: [Status]) -> Limits {
+fn limits_of(statuses: [Status], limiting: Limiting) -> Limits {
   require statuses.size <= max_probes
   claim every i in 0..max_probes {
     result[i]
-      == if i < statuses.size and statuses[i] is :dry(_) | :covered(_) {
+      == if i < statuses.size and limiting.has(statuses[i]) {
         statuses[i].span()
       } else {
         Span.unknown()
@@ -161,7 +175,7 @@ fn limits_of(statuses: [Status]) -> Limits {
 
   var limits = no_limits
   for i, status in statuses {
-    if status is :dry(_) | :covered(_) { limits[i] = status.span() }
+    if limiting.has(status) { limits[i] = status.span() }
   }
 
   limits
@@ -169,6 +183,7 @@ fn limits_of(statuses: [Status]) -> Limits {
 
 fn keeps(surface: Surface, probes: [Probe], limits: Limits) -> Bool {
   require probes.size <= max_probes
+  claim result == is_within(surface, probes, limits)
 
   for i, tube in probes {
     if not limits[i].has(surface.height_um(tube.x_mm, tube.y_mm)) { return false }
@@ -189,9 +204,7 @@ data Squares {
   xx: F64,
   xy: F64,
   yy: F64,
-
-  // With a tilt, errors up to this much don't count, and the slopes' pull decides.
-  leeway: F64?,
+  has_tilt: Bool,
 }
 
 // Solves the normal equations, taken about the centroid.
@@ -211,11 +224,7 @@ fn Squares.new(sums: Sums, allowed: Envelope, tilt: Tilt?) -> Squares {
 
   determinant = xx * yy - xy * xy
   (pitch, roll) = ((xz * yy - yz * xy) / determinant, (yz * xx - xz * xy) / determinant)
-
-  // The depths are in doubt, and whole slopes can be half of one from the best. Both outweigh the
-  // pull, so a search would go far from the tilt just to make them smaller.
-  leeway = tilt.map(_ => sums.doubt + (xx + 2.0 * xy.abs() + yy) / 4.0)
-  squares = Squares { count, x, y, z, pitch, roll, xx, xy, yy, leeway }
+  squares = Squares { count, x, y, z, pitch, roll, xx, xy, yy, has_tilt: tilt is not none }
   if tilt is some(given) { squares.toward(given, sums.noise) } else { squares }
 }
 
@@ -260,35 +269,72 @@ fn Squares.least_in(self, allowed: Envelope) -> Surface {
   Surface { level_um, pitch, roll }
 }
 
-// Tries every pitch. At each, the gap and the cost are convex in the roll, so it bisects that.
+// Tries every pitch.
 fn Squares.search(self, probes: [Probe], limits: Limits, allowed: Envelope) -> Surface {
   require probes.size <= max_probes, not allowed.is_empty()
   claim allowed.has(result)
+  claim every other: Surface {
+    if allowed.has(other) and is_within(other, probes, limits) { is_within(result, probes, limits) }
+  }
 
-  var best = @best_at(allowed.pitch.low, allowed.roll.low, probes, limits, allowed.level_um)
-  for pitch in allowed.pitch.low..=allowed.pitch.high {
+  var best = @best_roll(allowed.pitch.low, probes, limits, allowed)
+  for pitch in allowed.pitch.low + 1..allowed.pitch.high + 1 {
     invariant allowed.has(best.surface)
-
-    var low: Slope = allowed.roll.low, high: Slope = allowed.roll.high
-    while low < high {
-      invariant allowed.roll.low <= low <= high <= allowed.roll.high
-      decreases high - low
-
-      roll = low + (high - low) / 2
-      here = @best_at(pitch, roll, probes, limits, allowed.level_um)
-      next = @best_at(pitch, roll + 1, probes, limits, allowed.level_um)
-      if next.beats(here) { low = roll + 1 } else { high = roll }
+    invariant best.gap_um > 0 or is_within(best.surface, probes, limits)
+    invariant every other: Surface {
+      if other.pitch < pitch and allowed.has(other) and is_within(other, probes, limits) {
+        best.gap_um == 0
+      }
     }
 
-    found = @best_at(pitch, low, probes, limits, allowed.level_um)
+    found = @best_roll(pitch, probes, limits, allowed)
     if found.beats(best) { best = found }
   }
 
   best.surface
 }
 
+// At one pitch, the gap and the cost are convex in the roll, so this bisects it.
+fn Squares.best_roll(
+  self,
+  pitch: Slope,
+  probes: [Probe],
+  limits: Limits,
+  allowed: Envelope,
+) -> Candidate {
+  require probes.size <= max_probes, not allowed.is_empty(), allowed.pitch.has(pitch)
+  claim allowed.has(result.surface)
+  claim result.gap_um > 0 or is_within(result.surface, probes, limits)
+  claim every other: Surface {
+    if other.pitch == pitch and allowed.has(other) and is_within(other, probes, limits) {
+      result.gap_um == 0
+    }
+  }
+
+  spec room = Room { pitch, probes, limits, levels: allowed.level_um }
+  var low: Slope = allowed.roll.low, high: Slope = allowed.roll.high
+  while low < high {
+    invariant allowed.roll.low <= low <= high <= allowed.roll.high
+    invariant every other: Surface {
+      if other.pitch == pitch and allowed.has(other) and is_within(other, probes, limits) {
+        room.has_gap(0, min(max(other.roll, low), high))
+      }
+    }
+
+    decreases high - low
+
+    roll = low + (high - low) / 2
+    here = @best_at(pitch, roll, probes, limits, allowed.level_um)
+    next = @best_at(pitch, roll + 1, probes, limits, allowed.level_um)
+    proof gap_grows(room, roll, here.gap_um, next.gap_um)
+    if next.beats(here) { low = roll + 1 } else { high = roll }
+  }
+
+  @best_at(pitch, low, probes, limits, allowed.level_um)
+}
+
 // The gap is how far the limits are from leaving any level at these slopes, and is usually 0.
-data Candidate { surface: Surface, gap_um: Int, cost: F64 }
+data Candidate { surface: Surface, gap_um: Size, cost: F64 }
 
 fn Candidate.beats(self, other: Candidate) -> Bool {
   if @gap_um == other.gap_um { @cost < other.cost } else { @gap_um < other.gap_um }
@@ -303,11 +349,20 @@ fn Squares.best_at(
   levels: Span,
 ) -> Candidate {
   require probes.size <= max_probes, not levels.is_empty(), levels.is_within(all_levels)
+
+  spec room = Room { pitch, probes, limits, levels }
   claim result.surface.pitch == pitch and result.surface.roll == roll
   claim levels.has(result.surface.level_um)
+  claim room.has_gap(result.gap_um, roll)
+  claim result.gap_um > 0 or is_within(result.surface, probes, limits)
 
   var low = Int(levels.low), high = Int(levels.high)
   for i, tube in probes {
+    invariant every k in -1..i { room.lowest(k, roll) <= low }
+    invariant every k in -1..i { room.highest(k, roll) >= high }
+    invariant any k in -1..i { room.lowest(k, roll) == low }
+    invariant any k in -1..i { room.highest(k, roll) == high }
+
     rise = pitch * tube.x_mm + roll * tube.y_mm
     (low, high) = (max(low, limits[i].low - rise), min(high, limits[i].high - rise))
   }
@@ -315,13 +370,18 @@ fn Squares.best_at(
   ideal = @best_level(pitch, roll)
   level = if low <= high { min(max(ideal, F64(low)), F64(high)) } else { F64(low + high) / 2.0 }
   (up, along, across) = (level - ideal, F64(pitch) - @pitch, F64(roll) - @roll)
-  var cost = @count * up * up + @xx * along * along + (2.0 * @xy * along + @yy * across) * across
-  if @leeway is some(leeway) {
-    cost = max(cost, leeway + pull_mm2 * (along * along + across * across))
+
+  // With a tilt, the limits keep the surface near the depths, so the nearest slopes are the best.
+  // Squared errors would take an open one far from the tilt, to gain less than a probe can tell.
+  cost = if @has_tilt {
+    along * along + across * across
+  } else {
+    @count * up * up + @xx * along * along + (2.0 * @xy * along + @yy * across) * across
   }
 
+  choices = if low <= high { Span { low, high } } else { levels }
   Candidate {
-    surface: Surface { level_um: nearest(levels, level), pitch, roll },
+    surface: Surface { level_um: nearest(choices, level), pitch, roll },
     gap_um: max(low - high, 0),
     cost,
   }

@@ -66,10 +66,20 @@ test "an open slope doesn't leave the tilt for one that rounds better" {
     Probe { name: "", x_mm, y_mm, bottom_mm: 0, length_mm: 200, dry_ff: 100_000 }
   })
 
-  // The depths would be met exactly by a pitch of 1 and a roll of -10.
+  // The depths would be met exactly by a pitch of 1 and a roll of -10. Those are only taken if the
+  // spans are too narrow for anything nearer.
   tilt = Tilt { pitch: 0, roll: 0, margin: 50 }
-  expect fit(probes, exact, [near(9000), near(9000), :dry(7200)], wide, tilt) is some(fitted)
-    and (fitted.pitch, fitted.roll) == (0, -4)
+  (error, slopes) = each((300, (0, -4)), (10, (1, -10)))
+  statuses = [near(9000, error), near(9000, error), :dry(7200)]
+  expect fit(probes, exact, statuses, wide, tilt) is some(fitted)
+    and (fitted.pitch, fitted.roll) == slopes
+}
+
+test "if no whole slopes suit every probe, the fit comes as close as it can" {
+  // These depths need a pitch of 0.25, so each is missed by 40 µm.
+  tilt = Tilt { pitch: 9, roll: 0, margin: 50 }
+  expect fit_square([near(48_000), near(48_100), :dry(90_000), :dry(90_000)], wide, tilt)
+    == Surface { level_um: 48_050, pitch: 0, roll: 0 }
 }
 
 test "the surface stays in the envelope" {
@@ -127,4 +137,37 @@ test "the fit is as good as any surface that the envelope and the probes allow" 
   // Rounding the best fit to whole numbers can cost this much, with probes so near the origin.
   rounding = 5.0 + 100.25 * F64(statuses.count(status => status is :wet(_, _)))
   expect plain_cost(fitted, probes, statuses, allowed) is some(cost) and cost <= least + rounding
+}
+
+test "with a tilt and one depth, the slopes are the nearest that the probes allow" (seed: u32) {
+  var rng = random.new(seed)
+  slopes = Span { low: -9, high: 9 }
+  allowed = Envelope { ..wide, pitch: slopes, roll: slopes }
+  probes = List.filled_by(3 + rng.below(4), _ => {
+    (x_mm, y_mm) = (rng.below(1001) - 500, rng.below(1001) - 500)
+    Probe { name: "", x_mm, y_mm, bottom_mm: 0, length_mm: 200, dry_ff: 100_000 }
+  })
+
+  statuses = List.filled_by(probes.size, i => {
+    height = rng.below(6001) - 2000
+    if i == 0 { near(0, 200) } else { [Status.dry(height), :covered(-height)][rng.below(2)] }
+  })
+
+  var distances = List<Int>()
+  for pitch in -9..=9 {
+    for roll in -9..=9 {
+      var low = -500_000, high = 500_000
+      for i, tube in probes {
+        (span, rise) = (statuses[i].span(), pitch * tube.x_mm + roll * tube.y_mm)
+        (low, high) = (max(low, span.low - rise), min(high, span.high - rise))
+      }
+
+      if low <= high { distances.push(pitch * pitch + roll * roll) }
+    }
+  }
+
+  least = distances.min() else return
+  expect fit(probes, exact, statuses, allowed, Tilt { pitch: 0, roll: 0, margin: 9 })
+      is some(fitted)
+    and fitted.pitch * fitted.pitch + fitted.roll * fitted.roll == least
 }
