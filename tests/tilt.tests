@@ -178,6 +178,21 @@ test "there's no reading if no one probe explains what's left" {
   expect reading.excluded == fouled(["middle left"])
 }
 
+test "if nothing within the tilt fits the probes, the reason blames the tilt" {
+  scene = Scene { volume_ml: 15_000, pitch: -60, roll: -20 }
+  reading = scene.read_with(Tilt { pitch: -10, roll: -30, margin: 40 })
+  expect "{reading}" == "no reading: no flat surface within the tilt fits the probes"
+  expect reading.outcome is :no_reading(reason)
+    and reason.description == "no flat surface within the tilt fits the probes"
+  expect shows(scene.read_with(none), 15_000)
+}
+
+test "without a tilt, the reason blames the table's slopes" {
+  scene = Scene { volume_ml: 60_000, conditions: [:water(1.0), :sound, :sound, :water(1.0)] }
+  expect "{scene.read_with(none)}"
+    == "no reading: no flat surface within the table's slopes fits the probes"
+}
+
 // README.md quotes the figures from here on.
 test "a trace in the lowest probe of an empty tank still passes for a puddle of fuel" {
   scene = Scene { probes: readme_probes, volume_ml: 0, pitch: -140, conditions: [:water(0.8)] }
