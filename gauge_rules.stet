@@ -201,6 +201,27 @@ internal proof fn steep_tilt_gives_no_reading(gauge: Gauge, timings: Timings, ti
   }
 }
 
+// Whatever reason is given for no reading, its words are true. Every reason has an arm here, so a
+// new one has to say what it means.
+internal proof fn reason_is_true(
+  gauge: Gauge,
+  timings: Timings,
+  tilt: Tilt?,
+  surface: ExactSurface,
+) {
+  spec reading = gauge.interpret(timings, tilt)
+  spec fits = all_allow(gauge.probes, reading.statuses, surface, no_probe)
+
+  claim if reading.outcome is :no_reading(reason) {
+    match reason {
+      :no_reference => gauge.usable_reference(timings) is none
+      :too_few_probes => gauge.probes.size - reading.excluded.size < 3
+      :probes_disagree => not (fits and gauge.covers(surface))
+      :too_steep => gauge.is_too_steep(tilt)
+    }
+  }
+}
+
 // Rule 10. The same timings and tilt give the same reading. If each damped quantity is passed on,
 // the needle gains at least a milliliter each time, until it shows that reading's own for good.
 internal proof fn needle_settles(
