@@ -39,7 +39,7 @@ With a tilt:
 - A slope, in any direction, is open if the timer's error could move it by more than 8 mm in a meter. The depths set any other.
 - An open slope is as near to the given one as the probes allow. If the timer's error could move it by less than the margin, it goes no further than that from the depths' own.
 - Of the probes that their own counts don't condemn, each is "fouled by water" if no surface within the tilt reaches its least height without passing above another's greatest. It's judged against all the others together, so that may be a different probe at different slopes. Their order doesn't matter.
-- If the rest still disagree, each that could alone be the cause is dropped as "may be fouled by water", even if there's just one. If they disagree after that, there's no reading.
+- If the rest still disagree, each that could alone be the cause is dropped as "may be fouled by water", even if there's just one. If they disagree after that, there's no reading, and the reason names the tilt, even if water is the cause.
 
 With damping:
 - The caller gives the last quantity, in whole milliliters, and a damping from 1 to 100. Like any quantity, the last one is from 0 to 1,000,000 L. It may be more than this tank holds.

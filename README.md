@@ -65,7 +65,7 @@ A reading usually takes a few microseconds with six probes, and under 100 µs wi
 ## Reading with a tilt
 `gauge.read(Tilt { pitch, roll, margin })` takes the surface's slopes, with the table's signs, and a margin from 0 to 1000 by which each may be off either way. A margin of 9 is about half a degree, and it has to cover your rounding too. A tilt is *true* if the real slopes are within it. It serves one reading.
 
-Only surfaces within the tilt count. If any part of the tilt is outside the table's slopes, there's no reading, for the reason `:too_steep`. These are the demo's probes, with a true tilt and a margin of 9:
+Only surfaces within the tilt count. If any part of the tilt is outside the table's slopes, there's no reading, for the reason `:too_steep`. If no surface within it fits the probes, the reason is `:tilt_disagrees`, where without a tilt it would be `:probes_disagree`. These are the demo's probes, with a true tilt and a margin of 9:
 
 | Real fuel | Without a tilt | With one |
 |-|-|-|
@@ -152,6 +152,7 @@ For any timings at all, with any tilt or none:
 - What an excluded probe read doesn't move the bounds or the undamped quantity, except by deciding which others are left out.
 - There's a quantity only if at least three probes are left, and three are never called too few.
 - If the reference could be timed, a tilt is called too steep exactly when part of it is outside the table. The probes then aren't compared.
+- If the reason for no reading is that no flat surface fits the probes, none does fit those in use. It names the tilt if there is one, and otherwise the table's slopes. Its wording is only tested.
 - A quantity comes with a fitted surface exactly when some probe in use is wet, and that surface is within any tilt. The undamped quantity is then the table's volume under it, or the nearest bound.
 - Dry and covered probes narrow the levels and slopes that the fit may take. If the wet probes' own fit then agrees with them, it's used unchanged.
 - With a tilt, if some surface with whole slopes within it agrees with every probe in use, so does the fitted one. Which of those it takes is only tested.

@@ -69,6 +69,7 @@ pub table NoReading | description: Str {
   too_few_probes    | "too few good probes"
   probes_disagree   | "no flat surface within the table's slopes fits the probes"
   too_steep         | "the tilt is beyond the table's slopes"
+  tilt_disagrees    | "no flat surface within the tilt fits the probes"
 }
 
 pub type Outcome = quantity(Quantity) | no_reading(NoReading)
@@ -390,7 +391,7 @@ fn Gauge.conclude(self, statuses: [Status], verdict: Verdict, tilt: Tilt?) -> Ou
     return :quantity(found)
   }
 
-  :no_reading(:probes_disagree)
+  :no_reading(if tilt is none { :probes_disagree } else { :tilt_disagrees })
 }
 
 fn Gauge.solve(self, statuses: [Status], tilt: Tilt?) -> Verdict {

@@ -216,8 +216,9 @@ internal proof fn reason_is_true(
     match reason {
       :no_reference => gauge.usable_reference(timings) is none
       :too_few_probes => gauge.probes.size - reading.excluded.size < 3
-      :probes_disagree => not (fits and gauge.covers(surface))
+      :probes_disagree => tilt is none and not (fits and gauge.covers(surface))
       :too_steep => gauge.is_too_steep(tilt)
+      :tilt_disagrees => tilt is some(given) and not (fits and geometry.is_true(given, surface))
     }
   }
 }

@@ -174,7 +174,7 @@ test "suspects are looked for once the fouled probes are out" {
 
 test "there's no reading if no one probe explains what's left" {
   reading = read_loosely([0.0, 0.0, 0.3, 0.0, 0.3, 0.3])
-  expect reading.outcome is :no_reading(:probes_disagree)
+  expect reading.outcome is :no_reading(:tilt_disagrees)
   expect reading.excluded == fouled(["middle left"])
 }
 
