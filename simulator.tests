@@ -55,6 +55,29 @@ test "fuel keeps its volume in a tank that's very nearly on end" {
   expect (144_000.0 * filled_mm / side_mm).is_near(60_000.0, 1.0)
 }
 
+// Slopes of every size come up, and half of them are near the limit.
+fn any_slope(edit rng: random.Rng) -> F64 {
+  digits = if rng.below(2) == 0 { 9.0 } else { rng.float() * 40.0 - 15.0 }
+  F64(10.0).pow(digits) * (rng.float() * 2.2 - 1.1)
+}
+
+test "in any tank and at any slopes, fuel keeps its volume or is refused" (
+  drawn: BoxTank,
+  seed: u32,
+) {
+  var rng = random.new(seed)
+  for tank in [drawn, BoxTank { length_mm: 10_000, width_mm: 10_000, height_mm: drawn.height_mm }] {
+    for _ in 0..10 {
+      volume_ml = (rng.below(12) - 1).clamp(0, 9) * tank.capacity_ml() / 9
+      (pitch, roll) = (any_slope(edit rng), any_slope(edit rng))
+      match try_settle(tank, volume_ml, pitch, roll) {
+        some(surface) => expect tank.volume_ml(surface).is_near(F64(volume_ml), 1.0)
+        none => expect max(pitch.abs(), roll.abs()) > 1e9
+      }
+    }
+  }
+}
+
 expect (slope_of(45.0) - 1000.0).abs() < 1e-9
 
 test "a box's table is within its tolerance" (tank: BoxTank, max_slope: SlopeLimit, seed: u32) {
