@@ -176,6 +176,7 @@ The last two don't cover a probe that reads too low, unless its own count gets i
 
 ## What's only tested
 - A surveyed table is within its tolerance, for the shapes above.
+- Within its limits, `BoxTank.settle` gives a surface that holds what was asked for, to within a milliliter.
 - The proofs' ideal tube agrees with the simulator's, where water only raises a count. Neither has been compared with a real probe.
 - The bounds aren't needlessly wide, and the fit and the quantity are accurate. The proofs would allow bounds from empty to full, and any quantity between them.
 - With sound probes and a true tilt within the table, the bounds lie within those that the same timings give without one.
@@ -187,4 +188,4 @@ The last two don't cover a probe that reads too low, unless its own count gets i
 - A printed reading has the right digits, and names the excluded probes.
 
 ## What's checked at run time
-A size, a margin, a last quantity or a damping outside its type's range, or a slope outside the table that you pass to `volume_ml`, panics where your code gives it. The simulator isn't proved, and keeps its range checks. A `Rig` panics if its gauge has more probes than it does.
+A size, a margin, a last quantity or a damping outside its type's range, or a slope outside the table that you pass to `volume_ml`, panics where your code gives it. The simulator isn't proved, and keeps its range checks. `BoxTank.settle` panics if it's given more fuel than the tank holds, or a pitch or a roll of more than 1,000,000,000 mm in a meter either way. So 89.9999 degrees is allowed, and 90 isn't. A `Rig` panics if its gauge has more probes than it does.

@@ -58,9 +58,13 @@ fn mean_above_zero(low: F64, middle: F64, high: F64) -> F64 {
   mean - low.powi(3) / (3.0 * (middle - low) * (high - low))
 }
 
+// Much past this, rounding loses the tank's height beside the surface's rise, and the fuel with it.
+const max_settling_slope = 1e9
+
 // Where this much fuel settles at these slopes.
 pub fn BoxTank.settle(self, volume_ml: Milliliters, pitch: F64 = 0.0, roll: F64 = 0.0) -> Plane {
-  require volume_ml <= @capacity_ml(), pitch.is_finite(), roll.is_finite()
+  require volume_ml <= @capacity_ml()
+  require pitch.abs() <= max_settling_slope, roll.abs() <= max_settling_slope
 
   reach = (pitch.abs() * F64(@length_mm) + roll.abs() * F64(@width_mm)) / 2000.0
   var low = -reach, high = F64(@height_mm) + reach
