@@ -56,6 +56,16 @@ Pitch and roll are how far the fuel surface rises along the tank's x and y, in m
 
 **The bounds are only as good as the table's tolerance,** which has to cover its interpolation and up to 2 ml of rounding. `TankTable.new` believes the one that you give. A survey estimates it from samples, so it can miss a feature that lies between them. It's tested on boxes, tapered tanks, tanks with a sump and tanks of two bays. For another shape, check the table against your own volumes.
 
+**Put the origin in the middle of the tank's floor, and not at the aircraft's datum.** The probes and the table have to share it, so subtract the tank's own position from your drawings' figures. A table's levels are heights at the origin. If that's far away, one step of slope moves the surface a long way up or down the tank, and the table can't interpolate across it. This is the demo's gauge with 10 L at a pitch of -60, no tilt, and the table's levels 20 mm apart:
+
+| The origin, along x | The table's `tolerance_ml` | The gauge shows |
+|-|-|-|
+| In the middle of the tank | 1,871 | 10.6 L (7.2 to 14.0) |
+| At one end, 0.6 m from there | 4,368 | 11.5 L (4.9 to 18.5) |
+| 3 m from the middle | 31,348 | 24.8 L (0.0 to 71.2) |
+
+Nothing refuses a far origin, and a tilt doesn't mend it. To tell, compare a surveyed table's `tolerance_ml` with its `capacity_ml`. Here a good one is about 1% of it, and the last is 22%. `TankTable.new` only has the tolerance that you gave it, so for a measured table, compare `volume_ml` with real volumes halfway between its slopes.
+
 **Make the table cover the steepest slope that you'll use.** Without a tilt, the gauge trusts the table's slopes, so a steeper one can pass for water. With the demo's table for 9 degrees, 30.7 L at about 14 degrees on both axes reads 8.6 L (5.1 to 12.1), and a sound probe is called fouled.
 
 With fewer than three wet probes, the slopes are partly a guess. Without a tilt, the gauge takes the middle of what the probes allow, and the quantity can jump within its bounds. On nearly level ground, the demo's gauge shows 136.2 L for 138 L, and then 142.7 L for 136 L.

@@ -1,5 +1,6 @@
 // The tank's coordinates. x and y run along its floor from an origin that the caller chooses, and
-// heights are measured at right angles to them, so all three tilt with the aircraft.
+// heights are measured at right angles to them, so all three tilt with the aircraft. The origin
+// should be near the middle of the floor, or a table interpolates badly between its slopes.
 //
 // The ranges are far beyond any aircraft's tank, and keep the driver's arithmetic within 64 bits.
 
