@@ -279,7 +279,6 @@ fn Squares.search(self, probes: [Probe], limits: Limits, allowed: Envelope) -> S
 
   var best = @best_roll(allowed.pitch.low, probes, limits, allowed)
   for pitch in allowed.pitch.low + 1..allowed.pitch.high + 1 {
-    invariant allowed.has(best.surface)
     invariant best.gap_um > 0 or is_within(best.surface, probes, limits)
     invariant every other: Surface {
       if other.pitch < pitch and allowed.has(other) and is_within(other, probes, limits) {

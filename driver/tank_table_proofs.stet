@@ -271,9 +271,11 @@ proof fn blend_is_between_rolls(
 
   // A roll is a pitch of the flipped patch.
   blend_can_be_flipped(patch, pitch, pitch_step, low, roll_step)
+
+  // The prover finds the roll itself without help, but the argument needs all three.
   blend_can_be_flipped(patch, pitch, pitch_step, roll, roll_step)
 
-  // The prover finds the high end by itself, but the argument needs all three.
+  // The same goes for the high end.
   blend_can_be_flipped(patch, pitch, pitch_step, high, roll_step)
 }
 
