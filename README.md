@@ -83,7 +83,7 @@ Only surfaces within the tilt count. If any part of the tilt is outside the tabl
 | None, and 0.8 mm of water in a probe | 11.4 L (3.8 to 16.4) | 0.0 L (0.0 to 4.3), and names it |
 | 30.7 L on a strip steeper than the table | 8.6 L (5.1 to 12.1), and names a sound probe | No reading |
 
-The depths set a slope if the timer's error could move it by no more than 8 mm in a meter. Otherwise it's *open*, as it is across a line of probes that runs in any direction, even if they're 20 mm off it. An open slope is as near to the given one as the probes allow, so jitter doesn't move it, and any error in the tilt shows in the quantity. It only stops short if the depths rule the given one out, by more than the timer's error.
+The depths set a slope if the timer's error could move it by no more than 8 mm in a meter. Otherwise it's *open*, as it is across a line of probes that runs in any direction, even if they're 20 mm off it. An open slope is as near to the given one as the probes allow. That steadies a still tank, but any error in the tilt then shows in the quantity. If the depths put it further from the given one than the timer's error explains, and that error is less than the margin, it stays within that error of theirs.
 
 The fitted surface agrees with every probe in use, if any with whole slopes within the tilt does. It's then within each wet probe's span, no higher than a dry one allows, and no lower than a covered one does. If none does, there's still a quantity, and the surface misses a probe by no more than a millimeter for each meter from the origin to the farthest probe, along x and y together. That's 0.72 mm for the demo's probes.
 

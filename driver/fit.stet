@@ -204,6 +204,8 @@ data Squares {
   xx: F64,
   xy: F64,
   yy: F64,
+
+  // With a tilt, the pitch and the roll are the ones to aim for, once any open slope is moved.
   has_tilt: Bool,
 }
 
