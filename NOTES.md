@@ -1,9 +1,5 @@
 # Notes
 
-## Open questions
-- **How well must the depths fix a slope, to settle it?** Here it's to within 8 mm in a meter, whatever the timer's error does. So with README.md's tubes, three along a wall leave the roll open until the middle one is about 40 mm out of line. Just past that, jitter still moves 10 L by up to 0.6 L. A tighter limit would be steadier, but the demo's three left probes would then stop setting the roll.
-- **Do the probes allow an open slope that only the fuel's range could explain?** Here they don't, unless the timer's error is as wide as the margin. With the middle probe 20 mm out of line, a real roll of 100 and a tilt of (0, 0, 150), the fitted roll is about 80, and not 0.
-
 ## Rules that always hold
 A tilt is *true* if the real surface's slopes are within it. Rules 1, 3, 4 and 5 hold with any tilt, true or not, and without one. All of them hold with damping too.
 
