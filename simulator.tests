@@ -38,6 +38,11 @@ fn try_settle(tank: BoxTank, volume_ml: Milliliters, pitch: F64, roll: F64) -> P
   tasks.isolated(() => tank.settle(volume_ml, pitch, roll)) catch _ { return none }
 }
 
+test "a tank takes all that it holds, and no more" {
+  expect try_settle(wing, 144_000, 0.0, 0.0) is not none
+  expect try_settle(wing, 144_001, 0.0, 0.0) is none
+}
+
 test "fuel doesn't settle in a tank that's on end" {
   slope = each(slope_of(90.0), 1_000_000_001.0, F64.infinity(), F64.nan()) * each(1.0, -1.0)
   (pitch, roll) = each((slope, 0.0), (0.0, slope))

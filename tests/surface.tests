@@ -51,6 +51,26 @@ test "an open slope is the tilt's, wherever the real one is within it" {
   }
 }
 
+test "an open slope carries the tilt's error, and the bounds still have the fuel" {
+  tilt = Tilt { pitch: 0, roll: -8, margin: 9 }
+  for reading in read_still(wall_probes(), tank.settle(10_000), tilt) {
+    expect fitted(reading).roll == -8
+    expect 8800 <= amount(reading).best_ml <= 9200
+    expect amount(reading).low_ml <= 10_000 <= amount(reading).high_ml
+  }
+}
+
+test "the demo's three left probes still set the roll" {
+  gauge = Gauge(chart, demo_probes, circuit, avgas)
+  var rig = Rig(demo_probes, circuit, avgas, tank.settle(60_000))
+  for right in [1, 3, 5] { rig.conditions[right] = :shorted }
+  for _ in 0..200 {
+    reading = with ChargeTimer = edit rig { gauge.read(Tilt { pitch: 0, roll: 30, margin: 40 }) }
+    expect fitted(reading).roll.abs() <= 3
+    expect 59_500 <= amount(reading).best_ml <= 60_500
+  }
+}
+
 // The timer's error could move this roll by 20, and its jitter does by up to 10.
 test "an open slope doesn't follow a wide tilt further than the timer's error allows" {
   (real, tilt) = (tank.settle(60_000, 0.0, 100.0), Tilt { pitch: 0, roll: 0, margin: 150 })
