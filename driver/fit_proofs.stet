@@ -1,4 +1,4 @@
-// Proves that the search finds a surface within the limits, if there's one with whole slopes.
+// Says when a surface agrees with the probes, and proves what a fit ignores.
 
 part of fit
 
@@ -8,70 +8,60 @@ pub spec fn agrees(surface: Surface, probes: [Probe], statuses: [Status]) -> Boo
   }
 }
 
-spec fn is_within(surface: Surface, probes: [Probe], limits: Limits) -> Bool {
-  probes.size <= max_probes and every i in 0..probes.size {
-    limits[i].has(surface.height_um(probes[i].x_mm, probes[i].y_mm))
+// Dry and covered probes don't pull. If the surface that the depths give alone is within their
+// limits, it's the one that's fitted, whatever they read.
+pub proof fn only_depths_pull(
+  probes: [Probe],
+  fuel: Fuel,
+  alone: [Status],
+  all: [Status],
+  allowed: Envelope,
+  tilt: Tilt?,
+) {
+  require alone.size == probes.size, all.size == probes.size, probes.size <= max_probes
+  require not allowed.is_empty()
+  require every i in 0..probes.size {
+    if all[i] is :wet(_, _) { alone[i] == all[i] } else { alone[i] is :excluded(_) }
+  }
+
+  claim if fit(probes, fuel, alone, allowed, tilt) is some(free)
+      and keeps(free, probes, limits_of(all, :dry_or_covered)) {
+    fit(probes, fuel, all, allowed, tilt) == free
+  }
+
+  only_depths_are_summed(probes, fuel, alone, all)
+  prove limits_of(alone, :wet) == limits_of(all, :wet)
+  prove limits_of(alone, :dry_or_covered) == no_limits
+}
+
+pub proof fn fit_ignores_faults(
+  probes: [Probe],
+  fuel: Fuel,
+  a: [Status],
+  b: [Status],
+  allowed: Envelope,
+  tilt: Tilt?,
+) {
+  require a.size == probes.size, probes.size <= max_probes, differ_only_in_faults(a, b)
+  require not allowed.is_empty()
+  claim fit(probes, fuel, a, allowed, tilt) == fit(probes, fuel, b, allowed, tilt)
+
+  only_depths_are_summed(probes, fuel, a, b)
+}
+
+proof fn only_depths_are_summed(probes: [Probe], fuel: Fuel, a: [Status], b: [Status]) {
+  require a.size == probes.size, b.size == probes.size
+  require every i in 0..probes.size { depth_of(a[i]) == depth_of(b[i]) }
+  claim identical(wet_sums(probes, fuel, a), wet_sums(probes, fuel, b))
+
+  prove every n in 0..probes.size + 1 {
+    identical(
+      wet_sums.given(probes, fuel, a).after(n).sums,
+      wet_sums.given(probes, fuel, b).after(n).sums,
+    )
   }
 }
 
-// What limits the level at one pitch. The probes go by their numbers, and the envelope by -1.
-spec data Room { pitch: Int, probes: List<Probe>, limits: Limits, levels: Span }
-
-spec fn Room.has_probe(self, i: Int) -> Bool { 0 <= i < min(@probes.size, max_probes) }
-
-spec fn Room.rise(self, i: Int, roll: Int) -> Int {
-  if @has_probe(i) { @pitch * @probes[i].x_mm + roll * @probes[i].y_mm } else { 0 }
-}
-
-spec fn Room.lowest(self, i: Int, roll: Int) -> Int {
-  if @has_probe(i) { @limits[i].low - @rise(i, roll) } else { @levels.low }
-}
-
-spec fn Room.highest(self, i: Int, roll: Int) -> Int {
-  if @has_probe(i) { @limits[i].high - @rise(i, roll) } else { @levels.high }
-}
-
-// How far the lowest level that i allows is above the highest that j does.
-spec fn Room.excess(self, i: Int, j: Int, roll: Int) -> Int { @lowest(i, roll) - @highest(j, roll) }
-
-// Whether this is the largest excess at this roll, or 0 if there's none.
-spec fn Room.has_gap(self, gap: Int, roll: Int) -> Bool {
-  all = every i in -1..@probes.size {
-    every j in -1..@probes.size { @excess(i, j, roll) <= gap }
-  }
-
-  one = any i in -1..@probes.size {
-    any j in -1..@probes.size { @excess(i, j, roll) == gap }
-  }
-
-  all and (gap == 0 or (gap > 0 and one))
-}
-
-// The gap grows with each step away from a roll that has none, so bisecting can't lose that roll.
-proof fn gap_grows(room: Room, roll: Int, here: Int, next: Int) {
-  require room.has_gap(here, roll), room.has_gap(next, roll + 1)
-  claim every other: Int {
-    if room.has_gap(0, other) {
-      if other <= roll { here == 0 or next > here } else { next == 0 or here > next }
-    }
-  } by {
-    prove every i in -1..room.probes.size {
-      every j in -1..room.probes.size { room.is_straight(i, j, other, roll) }
-    } by {
-      excess_is_straight(room, i, j, other, roll)
-    }
-  }
-}
-
-spec fn Room.is_straight(self, i: Int, j: Int, other: Int, roll: Int) -> Bool {
-  (here, next) = (@excess(i, j, roll), @excess(i, j, roll + 1))
-  @excess(i, j, other) > 0
-    or if other <= roll { here <= 0 or next > here } else { next <= 0 or here > next }
-}
-
-proof fn excess_is_straight(room: Room, i: Int, j: Int, other: Int, roll: Int) {
-  claim room.is_straight(i, j, other, roll)
-
-  step = room.excess(i, j, roll + 1) - room.excess(i, j, roll)
-  prove room.excess(i, j, other) == room.excess(i, j, roll) + (other - roll) * step
+spec fn depth_of(status: Status) -> Status? {
+  if status is :wet(_, _) { status } else { none }
 }
