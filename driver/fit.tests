@@ -1,5 +1,6 @@
 import random
 import ./geometry { Height }
+import ./least_squares { pull_mm2 }
 
 // With this fuel, all of a span is the timer's error.
 const exact = Fuel { lowest: 2000, highest: 2000 }

@@ -48,20 +48,3 @@ pub proof fn fit_ignores_faults(
 
   only_depths_are_summed(probes, fuel, a, b)
 }
-
-proof fn only_depths_are_summed(probes: [Probe], fuel: Fuel, a: [Status], b: [Status]) {
-  require a.size == probes.size, b.size == probes.size
-  require every i in 0..probes.size { depth_of(a[i]) == depth_of(b[i]) }
-  claim identical(wet_sums(probes, fuel, a), wet_sums(probes, fuel, b))
-
-  prove every n in 0..probes.size + 1 {
-    identical(
-      wet_sums.given(probes, fuel, a).after(n).sums,
-      wet_sums.given(probes, fuel, b).after(n).sums,
-    )
-  }
-}
-
-spec fn depth_of(status: Status) -> Status? {
-  if status is :wet(_, _) { status } else { none }
-}
