@@ -1,8 +1,7 @@
 import random
 import sim
 import tasks
-
-const wing = BoxTank { length_mm: 1200, width_mm: 600, height_mm: 200 }
+import ./demo/wing
 
 // Adds up columns of one square centimeter.
 fn plain_volume_ml(surface: Plane) -> F64 {
@@ -23,13 +22,13 @@ test "a box's volume agrees with adding up columns" {
     roll: each(-150.0, 0.0, 300.0),
   }
 
-  expect (wing.volume_ml(surface) - plain_volume_ml(surface)).abs() < 5.0
+  expect (wing.tank.volume_ml(surface) - plain_volume_ml(surface)).abs() < 5.0
 }
 
 test "fuel keeps its volume when it settles" {
   volume = each(0, 1, 500, 72_000, 143_999, 144_000)
-  surface = wing.settle(volume, each(0.0, -123.4), each(0.0, 77.7))
-  expect (wing.volume_ml(surface) - F64(volume)).abs() < 0.001
+  surface = wing.tank.settle(volume, each(0.0, -123.4), each(0.0, 77.7))
+  expect (wing.tank.volume_ml(surface) - F64(volume)).abs() < 0.001
 }
 
 // Returns none if the simulator refuses, which it does by panicking.
@@ -39,21 +38,21 @@ fn try_settle(tank: BoxTank, volume_ml: Milliliters, pitch: F64, roll: F64) -> P
 }
 
 test "a tank takes all that it holds, and no more" {
-  expect try_settle(wing, 144_000, 0.0, 0.0) is not none
-  expect try_settle(wing, 144_001, 0.0, 0.0) is none
+  expect try_settle(wing.tank, 144_000, 0.0, 0.0) is not none
+  expect try_settle(wing.tank, 144_001, 0.0, 0.0) is none
 }
 
 test "fuel doesn't settle in a tank that's on end" {
   slope = each(slope_of(90.0), 1_000_000_001.0, F64.infinity(), F64.nan()) * each(1.0, -1.0)
   (pitch, roll) = each((slope, 0.0), (0.0, slope))
-  expect try_settle(wing, 60_000, pitch, roll) is none
+  expect try_settle(wing.tank, 60_000, pitch, roll) is none
 }
 
 test "fuel keeps its volume in a tank that's very nearly on end" {
   slope = each(slope_of(89.9999), 1_000_000_000.0) * each(1.0, -1.0)
   (pitch, roll, side_mm) = each((slope, 0.0, 1200.0), (0.0, slope, 600.0))
-  surface = wing.settle(60_000, pitch, roll)
-  expect wing.volume_ml(surface).is_near(60_000.0, 1.0)
+  surface = wing.tank.settle(60_000, pitch, roll)
+  expect wing.tank.volume_ml(surface).is_near(60_000.0, 1.0)
 
   // The fuel fills one end of the tank, up to where the surface passes half its height.
   filled_mm = side_mm / 2.0 + (surface.level_mm - 100.0) * 1000.0 / slope.abs()

@@ -1,17 +1,10 @@
 // Measures how much water can pass for fuel on the 144 L tank, with a true tilt and without one.
 // README.md quotes the results.
-import ../fuelgauge { ChargeTimer, Circuit, Gauge, Milliliters, Position, Probe, Tilt, avgas }
-import ../simulator { BoxTank, Rig }
+import ../demo/wing { chart, circuit, demo_probes, readme_probes, tank }
+import ../fuelgauge { ChargeTimer, Gauge, Milliliters, Probe, Tilt, avgas }
+import ../simulator { Rig }
 
-const tank = BoxTank { length_mm: 1200, width_mm: 600, height_mm: 200 }
-const circuit = Circuit { reference_ff: 200_000, jitter_ticks: 4 }
 const margin = 9
-
-fn probes_at(places: [(Position, Position)], stray_ff: Int) -> List<Probe> {
-  places.map(((x_mm, y_mm)) => {
-    Probe { name: "{x_mm}", x_mm, y_mm, bottom_mm: 5, length_mm: 190, dry_ff: 100_000, stray_ff }
-  })
-}
 
 // Of the readings that use a fouled probe: the most water, and how far the quantity and the lower
 // bound were above the real fuel.
@@ -52,7 +45,7 @@ fn Worst.try_water(
 
 // Each real slope is tried in the middle of its tilt, and at both ends.
 fn measure(probes: [Probe], volume_ml: Milliliters, in_all: Bool) -> Text {
-  gauge = Gauge(tank.survey(160), probes, circuit, avgas)
+  gauge = Gauge(chart, probes, circuit, avgas)
   var with_tilt = Worst {}, without = Worst {}
   for pitch in -140..=140 by 20 {
     for roll in -140..=140 by 20 {
@@ -71,12 +64,7 @@ fn measure(probes: [Probe], volume_ml: Milliliters, in_all: Bool) -> Text {
 }
 
 fn main() {
-  six = probes_at(
-    [(-500, -220), (-420, 240), (-90, -160), (130, 110), (440, -240), (510, 200)],
-    20_000,
-  )
-  four = probes_at([(-500, 0), (-50, -240), (80, 240), (500, 40)], 0)
-  for probes in [six, four] {
+  for probes in [demo_probes, readme_probes] {
     for in_all in [false, true] {
       for liters in [0, 10, 60, 120] {
         place = if in_all { "all" } else { "one" }

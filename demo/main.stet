@@ -1,12 +1,7 @@
 // A day's flying for one wing tank, as its gauge sees it.
-import ../fuelgauge {
-  ChargeTimer, Circuit, Gauge, Milliliters, Position, Probe, Tilt, avgas, jet_a1,
-}
-import ../simulator { BoxTank, Rig, slope_of }
-
-fn tube(name: Str, x_mm: Position, y_mm: Position) -> Probe {
-  Probe { name, x_mm, y_mm, bottom_mm: 5, length_mm: 190, dry_ff: 100_000, stray_ff: 20_000 }
-}
+import ../fuelgauge { ChargeTimer, Gauge, Milliliters, Tilt, avgas, jet_a1 }
+import ../simulator { Rig, slope_of }
+import ./wing { chart, circuit, demo_probes, tank }
 
 fn show(event: Str, gauge: Gauge, edit rig: Rig, tilt: Tilt? = none) {
   reading = with ChargeTimer = edit rig { gauge.read(tilt) }
@@ -31,22 +26,8 @@ fn show_needle(gauge: Gauge, edit rig: Rig, start_ml: Milliliters) {
 }
 
 fn main() {
-  tank = BoxTank { length_mm: 1200, width_mm: 600, height_mm: 200 }
-  circuit = Circuit { reference_ff: 200_000, jitter_ticks: 4 }
-
-  // No three are in a line, which helps the others to single out a fouled one.
-  probes = [
-    tube("aft left", -500, -220),
-    tube("aft right", -420, 240),
-    tube("middle left", -90, -160),
-    tube("middle right", 130, 110),
-    tube("front left", 440, -240),
-    tube("front right", 510, 200),
-  ]
-
-  // The table covers slopes of up to 160 mm in a meter, which is about 9 degrees.
-  var gauge = Gauge(tank.survey(160), probes, circuit, avgas)
-  var rig = Rig(probes, circuit, avgas, tank.settle(144_000))
+  var gauge = Gauge(chart, demo_probes, circuit, avgas)
+  var rig = Rig(demo_probes, circuit, avgas, tank.settle(144_000))
   show("Full, with 144 L of avgas", gauge, edit rig)
 
   rig.surface = tank.settle(60_000)
@@ -65,7 +46,7 @@ fn main() {
   rig.conditions[3] = :broken_lead
   show("More water, and chewed wires", gauge, edit rig)
 
-  for i in 0..probes.size { rig.conditions[i] = :sound }
+  for i in 0..demo_probes.size { rig.conditions[i] = :sound }
   rig.surface = tank.settle(0, pitch, roll)
   show("Drained and mended", gauge, edit rig)
 
@@ -83,13 +64,13 @@ fn main() {
     ("Empty, with a trace of water", 0, Tilt { pitch: 12, roll: -19, margin: 9 }, 0.8),
     ("30.7 L on a very steep strip", 30_700, Tilt { pitch: -259, roll: 231, margin: 9 }, 0.0),
   ] {
-    rig = Rig(probes, circuit, avgas, tank.settle(volume_ml, F64(tilt.pitch), F64(tilt.roll)))
+    rig = Rig(demo_probes, circuit, avgas, tank.settle(volume_ml, F64(tilt.pitch), F64(tilt.roll)))
     rig.conditions[1] = :water(water_mm)
     show(event, gauge, edit rig)
     show("The same, with the tilt", gauge, edit rig, tilt)
   }
 
   Console.print("134.5 L standing still, undamped  The same, with a damping of 10")
-  rig = Rig(probes, circuit, avgas, tank.settle(134_500))
+  rig = Rig(demo_probes, circuit, avgas, tank.settle(134_500))
   show_needle(gauge, edit rig, 134_500)
 }

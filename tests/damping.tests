@@ -1,9 +1,9 @@
 // Damped readings, on the 144 L tank.
+import ../demo/wing { chart, circuit, demo_probes, readme_probes, tank }
 import ../fuelgauge {
   ChargeTimer, Damping, Exclusion, Gauge, Milliliters, Quantity, Reading, Tilt, avgas,
 }
 import ../simulator { Rig, slope_of }
-import ./wing { chart, circuit, demo_probes, readme_probes, tank }
 
 const six = Gauge(chart, demo_probes, circuit, avgas)
 

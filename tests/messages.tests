@@ -2,9 +2,9 @@
 import runtime
 import sim
 import tasks
+import ../demo/wing { chart, circuit, demo_probes, readme_probes, tank, tube }
 import ../fuelgauge { Axis, ChargeTimer, Gauge, Grid, Milliliters, Probe, TankTable, avgas }
 import ../simulator { Rig }
-import ./wing { chart, circuit, demo_probes, readme_probes, tank, tube }
 
 fn gauge_refusal(probes: [Probe]) -> Text {
   _ = Gauge(chart, probes, circuit, avgas) catch refusal { return "{refusal}" }

@@ -1,7 +1,7 @@
 // What it costs to measure from an origin that's far from the tank. README.md quotes these figures.
+import ../demo/wing { chart, circuit, demo_probes, tank }
 import ../fuelgauge { Axis, ChargeTimer, Gauge, Grid, Probe, TankTable, Tilt, avgas }
 import ../simulator { Plane, Rig }
-import ./wing { chart, circuit, demo_probes, tank }
 
 // The usual slopes, and levels 20 mm apart, with the middle of the tank at this x.
 fn survey_at(x_mm: Int) -> TankTable {

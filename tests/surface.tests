@@ -1,8 +1,15 @@
 // The surface that's fitted with a tilt, on the 144 L tank.
 import random
-import ../fuelgauge { ChargeTimer, Gauge, Margin, Probe, Quantity, Reading, Surface, Tilt, avgas }
+import ../demo/wing { chart, circuit, demo_probes, readme_probes, tank, tube }
+import ../fuelgauge {
+  ChargeTimer, Gauge, Margin, Position, Probe, Quantity, Reading, Surface, Tilt, avgas,
+}
 import ../simulator { Plane, Rig }
-import ./wing { chart, circuit, demo_probes, readme_probes, tank, tube, wall_probes }
+
+// Three probes along a wall. They're exactly in line if the middle one is at -200.
+fn wall_probes(middle_y_mm: Position = -197) -> List<Probe> {
+  [tube("aft", -500, -200), tube("middle", 0, middle_y_mm), tube("front", 500, -200)]
+}
 
 // Only the timer's jitter changes from one reading to the next.
 fn read_still(probes: [Probe], surface: Plane, tilt: Tilt?, count: Size = 200) -> List<Reading> {

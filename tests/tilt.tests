@@ -1,10 +1,10 @@
 // Readings with the aircraft's tilt, on the 144 L tank.
+import ../demo/wing { chart, circuit, demo_probes, readme_probes, tank }
 import ../fuelgauge {
   Axis, ChargeTimer, Exclusion, Gauge, Grid, Margin, Milliliters, Probe, Quantity, Reading,
   TankTable, Tilt, avgas,
 }
 import ../simulator { Condition, Rig }
-import ./wing { chart, circuit, demo_probes, readme_probes, tank }
 
 // The real fuel and slopes. The first probes are in these conditions, and the rest are sound.
 data Scene {

@@ -1,7 +1,7 @@
 // Where the gauge's defense against water stops. README.md quotes these figures.
+import ../demo/wing { chart, circuit, demo_probes, readme_probes, tank }
 import ../fuelgauge { ChargeTimer, Gauge, Probe, Reading, avgas }
 import ../simulator { Plane, Rig }
-import ./wing { chart, circuit, demo_probes, readme_probes, tank }
 
 fn read(probes: [Probe], surface: Plane, water_mm: [F64], seed: Int = 0) -> Reading {
   var rig = Rig(probes, circuit, avgas, surface, seed)
