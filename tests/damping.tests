@@ -1,26 +1,18 @@
 // Damped readings, on the 144 L tank.
-import ../demo/wing { chart, circuit, demo_probes, readme_probes, tank }
-import ../fuelgauge {
-  ChargeTimer, Damping, Exclusion, Gauge, Milliliters, Quantity, Reading, Tilt, avgas,
-}
-import ../simulator { Rig, slope_of }
-
-const six = Gauge(chart, demo_probes, circuit, avgas)
-
-fn rig_with(volume_ml: Milliliters, pitch: F64 = 0.0, roll: F64 = 0.0) -> Rig {
-  Rig(demo_probes, circuit, avgas, tank.settle(volume_ml, pitch, roll))
-}
-
-fn amount(reading: Reading) -> Quantity {
-  :quantity(found) = reading.outcome else panic("{reading}")
-  found
-}
+import ../demo/wing { demo_probes, readme_probes }
+import ../fuelgauge { Damping, Exclusion, Milliliters, Reading, Tilt }
+import ../simulator { Condition, slope_of }
+import ./helpers { amount }
+import ./scene { Scene, water }
 
 // README.md's first reading, which gives 59,906 ml, from 55,579 to 64,528.
 fn first_reading() -> Reading {
-  var rig = Rig(readme_probes, circuit, avgas, tank.settle(60_000, slope_of(-5.0)))
-  rig.conditions[0] = :water(4.0)
-  with ChargeTimer = take rig { Gauge(chart, readme_probes, circuit, avgas).read() }
+  Scene {
+    probes: readme_probes,
+    volume_ml: 60_000,
+    pitch: slope_of(-5.0),
+    conditions: water([4.0]),
+  }.read()
 }
 
 fn needle_ml(last_ml: Milliliters, damping: Damping) -> Milliliters {
@@ -64,8 +56,7 @@ test "a needle that's passed on reaches the undamped quantity, and stays there" 
 }
 
 test "a reading with a tilt is damped too, and keeps its surface" {
-  tilt = Tilt { pitch: -140, roll: 52, margin: 9 }
-  reading = with ChargeTimer = rig_with(10_000, -140.0, 52.0) { six.read(tilt) }
+  reading = Scene { volume_ml: 10_000, pitch: -140.0, roll: 52.0 }.read_with_true_tilt()
   undamped = amount(reading)
   expect (undamped.best_ml - 10_200).abs() <= 100
 
@@ -74,10 +65,9 @@ test "a reading with a tilt is damped too, and keeps its surface" {
   expect damped.surface is not none and damped.surface == undamped.surface
 }
 
-test "damping steadies the needle of a still tank" with ChargeTimer = rig_with(134_500) {
+test "damping steadies the needle of a still tank" {
   var undamped = List<Int>(), damped: List<Int> = [134_500]
-  for i in 0..200 {
-    reading = six.read()
+  for i, reading in Scene { volume_ml: 134_500 }.read_still() {
     undamped.push(amount(reading).best_ml)
     damped.push(amount(reading.damped(damped[i], 10)).best_ml)
   }
@@ -93,15 +83,15 @@ fn largest_jump(shown: [Int]) -> Int {
 }
 
 test "damping doesn't make up for too few probes" {
-  var rig = rig_with(60_000)
-  for i in 0..4 { rig.conditions[i] = :shorted }
-  reading = with ChargeTimer = take rig { six.read().damped(60_000, 4) }
+  scene = Scene { volume_ml: 60_000, conditions: List.filled(4, Condition.shorted) }
+  reading = scene.read().damped(60_000, 4)
   expect reading.outcome is :no_reading(:too_few_probes)
   expect reading.excluded
     == demo_probes[..4].map(tube => Exclusion { name: tube.name, fault: :shorted })
 }
 
-test "damping doesn't make up for a tilt that's too steep" with ChargeTimer = rig_with(60_000) {
-  reading = six.read(Tilt { pitch: 5000, roll: 0, margin: 9 }).damped(60_000, 4)
+test "damping doesn't make up for a tilt that's too steep" {
+  scene = Scene { volume_ml: 60_000 }
+  reading = scene.read(Tilt { pitch: 5000, roll: 0, margin: 9 }).damped(60_000, 4)
   expect reading.outcome is :no_reading(:too_steep) and reading.excluded.is_empty()
 }

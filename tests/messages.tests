@@ -2,9 +2,10 @@
 import runtime
 import sim
 import tasks
-import ../demo/wing { chart, circuit, demo_probes, readme_probes, tank, tube }
+import ../demo/wing { chart, circuit, demo_probes, readme_probes, tube }
 import ../fuelgauge { Axis, ChargeTimer, Gauge, Grid, Milliliters, Probe, TankTable, avgas }
-import ../simulator { Rig }
+import ./helpers { read_from }
+import ./scene { Scene }
 
 fn gauge_refusal(probes: [Probe]) -> Text {
   _ = Gauge(chart, probes, circuit, avgas) catch refusal { return "{refusal}" }
@@ -52,9 +53,9 @@ test "a table that's refused says why" {
     == "entry 5 of the tank table has less fuel than the level below it"
 }
 
-const four = Gauge(chart, readme_probes, circuit, avgas)
+const four = Scene { probes: readme_probes, volume_ml: 60_000 }
 
-with ChargeTimer = Rig(readme_probes, circuit, avgas, tank.settle(60_000))
+with ChargeTimer = four.rig()
 
 fn naming_all_four(fault: Str) -> Text {
   "aft: {fault}; left: {fault}; right: {fault}; front: {fault}"
@@ -62,7 +63,7 @@ fn naming_all_four(fault: Str) -> Text {
 
 test "a reference that never charges is the reason, and every probe is named" {
   ChargeTimer.time.answer_next(none)
-  reading = four.read()
+  reading = four.gauge().read()
   expected = "no reading: the reference capacitor couldn't be timed; "
     + naming_all_four("has no reference timing to compare with")
   expect "{reading}" == expected
@@ -71,18 +72,15 @@ test "a reference that never charges is the reason, and every probe is named" {
 
 test "probes that are timed too coarsely are named, and leave too few" {
   for ticks in [u32(20), 14, 14, 14, 14] { ChargeTimer.time.answer_next(ticks) }
-  expect "{four.read()}"
+  expect "{four.gauge().read()}"
     == "no reading: too few good probes; "
       + naming_all_four("timed too coarsely to tell dry from covered")
 }
 
 test "a rig that's read by a gauge with more probes says so" {
   sim.allow_panics(1)
-  _ = tasks.isolated(() => {
-    with ChargeTimer = Rig(readme_probes, circuit, avgas, tank.settle(60_000)) {
-      Gauge(chart, demo_probes, circuit, avgas).read()
-    }
-  }) catch _ {
+  six = Scene { ..four, probes: demo_probes }
+  _ = tasks.isolated(() => read_from(six.gauge(), four.rig())) catch _ {
     expect runtime.last_stop()?.message == "the gauge has more probes than the rig"
     return
   }

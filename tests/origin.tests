@@ -1,7 +1,9 @@
 // What it costs to measure from an origin that's far from the tank. README.md quotes these figures.
 import ../demo/wing { chart, circuit, demo_probes, tank }
-import ../fuelgauge { Axis, ChargeTimer, Gauge, Grid, Probe, TankTable, Tilt, avgas }
-import ../simulator { Plane, Rig }
+import ../fuelgauge { Axis, Gauge, Grid, Probe, TankTable, Tilt, avgas }
+import ../simulator { Plane }
+import ./helpers { read_from }
+import ./scene { Scene }
 
 // The usual slopes, and levels 20 mm apart, with the middle of the tank at this x.
 fn survey_at(x_mm: Int) -> TankTable {
@@ -22,10 +24,8 @@ fn survey_at(x_mm: Int) -> TankTable {
 fn read_at(x_mm: Int, tilt: Tilt?) -> (Int, Text) {
   surveyed = survey_at(x_mm)
   probes = demo_probes.map(tube => Probe { ..tube, x_mm: tube.x_mm + x_mm })
-  reading = with ChargeTimer = Rig(demo_probes, circuit, avgas, tank.settle(10_000, -60.0)) {
-    Gauge(surveyed, probes, circuit, avgas).read(tilt)
-  }
-
+  rig = Scene { volume_ml: 10_000, pitch: -60.0 }.rig()
+  reading = read_from(Gauge(surveyed, probes, circuit, avgas), rig, tilt)
   (surveyed.tolerance_ml, "{reading}")
 }
 

@@ -1,9 +1,8 @@
 // Surveys and gauges tanks that aren't boxes.
 import random
-import ../fuelgauge {
-  Axis, ChargeTimer, Circuit, Fuel, Gauge, Grid, Length, Probe, Surface, TankTable, avgas,
-}
+import ../fuelgauge { Axis, Circuit, Fuel, Gauge, Grid, Length, Probe, Surface, TankTable, avgas }
 import ../simulator { BoxTank, Plane, Rig }
+import ./helpers { amount, read_from }
 
 // A part of a tank, with a rectangular plan. Its floor and roof may slope along x.
 data Bay {
@@ -106,8 +105,7 @@ test "the bounds hold on level ground that's between a survey's samples" {
 
   circuit = Circuit { reference_ff: 200_000 }
   rig = Rig(probes, circuit, avgas, Plane { level_mm: 1.0 })
-  reading = with ChargeTimer = take rig { Gauge(chart, probes, circuit, avgas).read() }
-  :quantity(found) = reading.outcome else panic("{reading}")
+  found = amount(read_from(Gauge(chart, probes, circuit, avgas), rig))
   expect found.low_ml <= 1050 <= found.high_ml
 }
 
@@ -206,7 +204,7 @@ test "the bounds have the real volume in a tank of another shape" (shape: Shape,
       roll: F64(draw_on(edit rng, chart.grid.rolls)) + rng.float(),
     }
 
-    reading = with ChargeTimer = Rig(probes, circuit, fuel, surface) { gauge.read() }
+    reading = read_from(gauge, Rig(probes, circuit, fuel, surface))
     real = volume_ml(bays, surface).round().to_int_clamped(0, chart.capacity_ml)
     expect reading.excluded.is_empty()
     expect reading.outcome is :quantity(found) and found.low_ml <= real <= found.high_ml

@@ -1,35 +1,20 @@
 // The surface that's fitted with a tilt, on the 144 L tank.
 import random
-import ../demo/wing { chart, circuit, demo_probes, readme_probes, tank, tube }
-import ../fuelgauge {
-  ChargeTimer, Gauge, Margin, Position, Probe, Quantity, Reading, Surface, Tilt, avgas,
-}
-import ../simulator { Plane, Rig }
+import ../demo/wing { readme_probes, tube }
+import ../fuelgauge { Margin, Position, Probe, Reading, Tilt }
+import ./helpers { amount, fitted, nearest_int }
+import ./scene { Scene }
 
 // Three probes along a wall. They're exactly in line if the middle one is at -200.
 fn wall_probes(middle_y_mm: Position = -197) -> List<Probe> {
   [tube("aft", -500, -200), tube("middle", 0, middle_y_mm), tube("front", 500, -200)]
 }
 
-// Only the timer's jitter changes from one reading to the next.
-fn read_still(probes: [Probe], surface: Plane, tilt: Tilt?, count: Size = 200) -> List<Reading> {
-  gauge = Gauge(chart, probes, circuit, avgas)
-  with ChargeTimer = Rig(probes, circuit, avgas, surface) {
-    List.filled_by(count, _ => gauge.read(tilt))
-  }
-}
-
-fn amount(reading: Reading) -> Quantity {
-  :quantity(found) = reading.outcome else panic("{reading}")
-  found
-}
-
-fn fitted(reading: Reading) -> Surface { amount(reading).surface else panic("no probe is wet") }
-
 test "a still tank doesn't wander when its probes are nearly in a line" {
   probes = wall_probes(each(-200, -199, -197, -190, -180))
   tilt = Tilt { pitch: 0, roll: 0, margin: each(9, 40) }
-  for reading in read_still(probes, tank.settle(10_000), tilt) {
+  scene = Scene { probes, volume_ml: 10_000 }
+  for reading in scene.read_still(tilt) {
     expect fitted(reading).roll == 0
     expect 9800 <= amount(reading).best_ml <= 10_200
   }
@@ -37,7 +22,8 @@ test "a still tank doesn't wander when its probes are nearly in a line" {
 
 test "probes that are nearly in a line still set the slope along it" {
   tilt = Tilt { pitch: 5, roll: 0, margin: 9 }
-  for reading in read_still(wall_probes(), tank.settle(10_000), tilt) {
+  scene = Scene { probes: wall_probes(), volume_ml: 10_000 }
+  for reading in scene.read_still(tilt) {
     expect fitted(reading).pitch.abs() <= 1 and fitted(reading).roll == 0
     expect 9800 <= amount(reading).best_ml <= 10_200
   }
@@ -45,22 +31,23 @@ test "probes that are nearly in a line still set the slope along it" {
 
 test "probes that are spread out set both slopes" {
   tilt = Tilt { pitch: 30, roll: -30, margin: 40 }
-  for reading in read_still(demo_probes, tank.settle(60_000), tilt) {
+  scene = Scene { volume_ml: 60_000 }
+  for reading in scene.read_still(tilt) {
     expect fitted(reading).pitch.abs() <= 1 and fitted(reading).roll.abs() <= 1
     expect 59_800 <= amount(reading).best_ml <= 60_200
   }
 }
 
 test "an open slope is the tilt's, wherever the real one is within it" {
-  (real, tilt) = (tank.settle(10_000, 0.0, each(-9.0, 9.0)), Tilt { pitch: 0, roll: 0, margin: 9 })
-  for reading in read_still(wall_probes(each(-197, -180)), real, tilt) {
-    expect fitted(reading).roll == 0
-  }
+  tilt = Tilt { pitch: 0, roll: 0, margin: 9 }
+  scene = Scene { probes: wall_probes(each(-197, -180)), volume_ml: 10_000, roll: each(-9.0, 9.0) }
+  for reading in scene.read_still(tilt) { expect fitted(reading).roll == 0 }
 }
 
 test "an open slope carries the tilt's error, and the bounds still have the fuel" {
   tilt = Tilt { pitch: 0, roll: -8, margin: 9 }
-  for reading in read_still(wall_probes(), tank.settle(10_000), tilt) {
+  scene = Scene { probes: wall_probes(), volume_ml: 10_000 }
+  for reading in scene.read_still(tilt) {
     expect fitted(reading).roll == -8
     expect 8800 <= amount(reading).best_ml <= 9200
     expect amount(reading).low_ml <= 10_000 <= amount(reading).high_ml
@@ -68,11 +55,12 @@ test "an open slope carries the tilt's error, and the bounds still have the fuel
 }
 
 test "the demo's three left probes still set the roll" {
-  gauge = Gauge(chart, demo_probes, circuit, avgas)
-  var rig = Rig(demo_probes, circuit, avgas, tank.settle(60_000))
-  for right in [1, 3, 5] { rig.conditions[right] = :shorted }
-  for _ in 0..200 {
-    reading = with ChargeTimer = edit rig { gauge.read(Tilt { pitch: 0, roll: 30, margin: 40 }) }
+  scene = Scene {
+    volume_ml: 60_000,
+    conditions: [:sound, :shorted, :sound, :shorted, :sound, :shorted],
+  }
+
+  for reading in scene.read_still(Tilt { pitch: 0, roll: 30, margin: 40 }) {
     expect fitted(reading).roll.abs() <= 3
     expect 59_500 <= amount(reading).best_ml <= 60_500
   }
@@ -80,10 +68,9 @@ test "the demo's three left probes still set the roll" {
 
 // The timer's error could move this roll by 20, and its jitter does by up to 10.
 test "an open slope doesn't follow a wide tilt further than the timer's error allows" {
-  (real, tilt) = (tank.settle(60_000, 0.0, 100.0), Tilt { pitch: 0, roll: 0, margin: 150 })
-  for reading in read_still(wall_probes(-180), real, tilt) {
-    expect 70 <= fitted(reading).roll <= 90
-  }
+  tilt = Tilt { pitch: 0, roll: 0, margin: 150 }
+  scene = Scene { probes: wall_probes(-180), volume_ml: 60_000, roll: 100.0 }
+  for reading in scene.read_still(tilt) { expect 70 <= fitted(reading).roll <= 90 }
 }
 
 fn agrees_with_all(probes: [Probe], reading: Reading) -> Bool {
@@ -97,7 +84,8 @@ fn agrees_with_all(probes: [Probe], reading: Reading) -> Bool {
 
 test "the fitted surface agrees with the wet probes, where a dry one stops it" {
   tilt = Tilt { pitch: -80, roll: 0, margin: 9 }
-  for reading in read_still(readme_probes, tank.settle(14_000, -80.0, -9.0), tilt) {
+  scene = Scene { probes: readme_probes, volume_ml: 14_000, pitch: -80.0, roll: -9.0 }
+  for reading in scene.read_still(tilt) {
     expect reading.excluded.is_empty() and agrees_with_all(readme_probes, reading)
     expect 13_500 <= amount(reading).best_ml <= 14_500
   }
@@ -105,7 +93,8 @@ test "the fitted surface agrees with the wet probes, where a dry one stops it" {
 
 test "the fitted surface agrees with the wet probes, where a covered one stops it" {
   tilt = Tilt { pitch: -40, roll: 80, margin: 40 }
-  for reading in read_still(readme_probes, tank.settle(130_000, 0.0, 120.0), tilt) {
+  scene = Scene { probes: readme_probes, volume_ml: 130_000, roll: 120.0 }
+  for reading in scene.read_still(tilt) {
     expect reading.excluded.is_empty() and agrees_with_all(readme_probes, reading)
     expect 128_500 <= amount(reading).best_ml <= 131_500
   }
@@ -125,7 +114,7 @@ fn Line.probes(self, offset_mm: Int, edit rng: random.Rng) -> List<Probe> {
   alongs = [-280.0, 280.0, 0.0, -100.0, 100.0]
   List.filled_by([3, 5][rng.below(2)], i => {
     (x, y) = @to_tank(alongs[i], if i < 2 { 0.0 } else { F64(offset_mm) })
-    tube("{i}", whole(x), whole(y))
+    tube("{i}", nearest_int(x), nearest_int(y))
   })
 }
 
@@ -137,13 +126,12 @@ fn Line.scene(
   across: F64,
   margin: Margin,
   edit rng: random.Rng,
-) -> (Plane, Tilt) {
+) -> (Scene, Tilt) {
   tilt = Tilt { pitch: rng.below(121) - 60, roll: rng.below(121) - 60, margin }
   (pitch, roll) = @to_tank(along, across)
-  (tank.settle(50_000 + rng.below(40_000), F64(tilt.pitch) + pitch, F64(tilt.roll) + roll), tilt)
+  volume_ml = 50_000 + rng.below(40_000)
+  (Scene { volume_ml, pitch: F64(tilt.pitch) + pitch, roll: F64(tilt.roll) + roll }, tilt)
 }
-
-fn whole(number: F64) -> Int { number.round().to_int() else panic("{number} isn't an Int") }
 
 fn within(limit: F64, edit rng: random.Rng) -> F64 { limit * (2.0 * rng.float() - 1.0) }
 
@@ -156,7 +144,8 @@ test "near a line in any direction, the depths set the slope along it, and the t
   along = within(0.6 * F64(margin), edit rng)
   (real, tilt) = line.scene(along, within(5.0, edit rng), margin, edit rng)
   (pitch, roll) = line.to_tank(along, 0.0)
-  for reading in read_still(line.probes(rng.below(21), edit rng), real, tilt, 20) {
+  scene = Scene { ..real, probes: line.probes(rng.below(21), edit rng) }
+  for reading in scene.read_still(tilt, 20) {
     // Half of this is for rounding, and half for the jitter along the line.
     expect F64(fitted(reading).pitch - tilt.pitch).is_near(pitch, 1.0)
     expect F64(fitted(reading).roll - tilt.roll).is_near(roll, 1.0)
@@ -169,9 +158,9 @@ test "well off a line in any direction, the depths set both slopes, as they do w
   var rng = random.new(seed)
   line = Line { radians: within(180.0, edit rng).to_radians() }
   (real, tilt) = line.scene(within(24.0, edit rng), within(24.0, edit rng), 40, edit rng)
-  probes = line.probes(70 + rng.below(200), edit rng)
-  without = read_still(probes, real, none, 20)
-  for i, reading in read_still(probes, real, tilt, 20) {
+  scene = Scene { ..real, probes: line.probes(70 + rng.below(200), edit rng) }
+  without = scene.read_still(none, 20)
+  for i, reading in scene.read_still(tilt, 20) {
     // The two can round differently.
     expect (fitted(reading).pitch - fitted(without[i]).pitch).abs() <= 1
     expect (fitted(reading).roll - fitted(without[i]).roll).abs() <= 1
