@@ -1,15 +1,10 @@
 import random
-import ./geometry { Height, Position, max_level_um }
+import ./geometry { Height, max_level_um }
+import ./helpers { near, probes_at }
 
 const slopes = Span { low: -100, high: 100 }
 
-fn probes_at(places: [(Position, Position)]) -> List<Probe> {
-  places.map(((x_mm, y_mm)) => {
-    Probe { name: "", x_mm, y_mm, bottom_mm: 0, length_mm: 200, dry_ff: 100_000 }
-  })
-}
-
-fn about(height: Height) -> Status { :wet(height, Span { low: height - 100, high: height + 100 }) }
+fn about(height: Height) -> Status { near(height, 100) }
 
 fn solve_square(statuses: [Status]) -> Verdict {
   square = probes_at([(-100, -100), (100, -100), (100, 100), (-100, 100)])

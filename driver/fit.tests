@@ -1,5 +1,6 @@
 import random
 import ./geometry { Height }
+import ./helpers { near, probes_at }
 import ./least_squares { pull_mm2 }
 
 // With this fuel, all of a span is the timer's error.
@@ -15,9 +16,7 @@ fn wet(height: Height) -> Status { :wet(height, Span.unknown()) }
 
 // The square is off to one side of the origin.
 fn fit_square(statuses: [Status], allowed: Envelope = wide, tilt: Tilt? = none) -> Surface? {
-  probes = [(0, 100), (400, 100), (400, 500), (0, 500)].map(((x_mm, y_mm)) => {
-    Probe { name: "", x_mm, y_mm, bottom_mm: 0, length_mm: 200, dry_ff: 100_000 }
-  })
+  probes = probes_at([(0, 100), (400, 100), (400, 500), (0, 500)])
 
   fit(probes, exact, statuses, allowed, tilt)
 }
@@ -41,10 +40,6 @@ test "a slope that the depths leave open is the envelope's middle" {
     == Surface { level_um: 46_000, pitch: 50, roll: 20 }
 }
 
-fn near(height: Height, error: Int = 10) -> Status {
-  :wet(height, Span { low: height - error, high: height + error })
-}
-
 test "with a tilt, a slope that the depths leave open is the given one" {
   tilt = Tilt { pitch: 30, roll: -45, margin: 15 }
   expect fit_square([near(48_000), :dry(90_000), :dry(90_000), :dry(90_000)], wide, tilt)
@@ -63,9 +58,7 @@ test "a dry probe moves an open slope from the tilt, but only as far as it must"
 }
 
 test "an open slope doesn't leave the tilt for one that rounds better" {
-  probes = [(0, 0), (1000, 100), (0, 500)].map(((x_mm, y_mm)) => {
-    Probe { name: "", x_mm, y_mm, bottom_mm: 0, length_mm: 200, dry_ff: 100_000 }
-  })
+  probes = probes_at([(0, 0), (1000, 100), (0, 500)])
 
   // The depths would be met exactly by a pitch of 1 and a roll of -10. Those are only taken if the
   // spans are too narrow for anything nearer.
@@ -111,10 +104,8 @@ test "the fit is as good as any surface that the envelope and the probes allow" 
   var rng = random.new(seed)
   slopes = Span { low: -6, high: 6 }
   allowed = Envelope { level_um: Span { low: -100, high: 100 }, pitch: slopes, roll: slopes }
-  probes = List.filled_by(3 + rng.below(4), _ => {
-    (x_mm, y_mm) = (rng.below(21) - 10, rng.below(21) - 10)
-    Probe { name: "", x_mm, y_mm, bottom_mm: 0, length_mm: 200, dry_ff: 100_000 }
-  })
+  probes =
+    probes_at(List.filled_by(3 + rng.below(4), _ => (rng.below(21) - 10, rng.below(21) - 10)))
 
   statuses = List.filled_by(probes.size, i => {
     height = rng.below(241) - 120
@@ -144,10 +135,8 @@ test "with a tilt and one depth, the slopes are the nearest that the probes allo
   var rng = random.new(seed)
   slopes = Span { low: -9, high: 9 }
   allowed = Envelope { ..wide, pitch: slopes, roll: slopes }
-  probes = List.filled_by(3 + rng.below(4), _ => {
-    (x_mm, y_mm) = (rng.below(1001) - 500, rng.below(1001) - 500)
-    Probe { name: "", x_mm, y_mm, bottom_mm: 0, length_mm: 200, dry_ff: 100_000 }
-  })
+  probes =
+    probes_at(List.filled_by(3 + rng.below(4), _ => (rng.below(1001) - 500, rng.below(1001) - 500)))
 
   statuses = List.filled_by(probes.size, i => {
     height = rng.below(6001) - 2000

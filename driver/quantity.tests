@@ -1,5 +1,6 @@
 import ./envelope { Layout }
 import ./geometry { Height }
+import ./helpers { probes_at }
 import ./tank_table { Axis, Grid }
 
 const fuel = Fuel { lowest: 1900, highest: 1980 }
@@ -11,9 +12,7 @@ fn even_tank() -> (TankTable, List<Probe>) {
   levels_um = Axis { first: 0, step: 100_000, count: 2 }
   volumes = List.filled_by(18, i => Milliliters(i % 2 * 100_000))
   tank = TankTable(Grid { levels_um, pitches: slopes, rolls: slopes }, 100_000, 500, volumes)
-  probes = [(0, 0), (200, 0), (0, 200)].map(((x_mm, y_mm)) => {
-    Probe { name: "", x_mm, y_mm, bottom_mm: 0, length_mm: 100, dry_ff: 100_000 }
-  })
+  probes = probes_at([(0, 0), (200, 0), (0, 200)])
 
   (tank, probes)
 }
