@@ -1,6 +1,6 @@
 // Turns the surfaces that the probes allow into an amount of fuel.
 
-part quantity_proofs
+part damping, printing, quantity_proofs
 
 import ./envelope { Envelope, max_probes }
 import ./fit { fit, fit_ignores_faults }
@@ -45,67 +45,6 @@ pub spec fn follows_fit(
   fitted = found.surface else return true
   tank.grid.covers(fitted.pitch, fitted.roll)
     and found.best_ml == min(max(tank.volume_ml(fitted), found.low_ml), found.high_ml)
-}
-
-pub Quantity is Shown {
-  fn text(self) -> Text {
-    spec near = @rounded()
-    claim result == "{liters(near.best_ml)} L ({liters(near.low_ml)} to {liters(near.high_ml)})"
-
-    shown = @rounded()
-    "{liters(shown.best_ml)} L ({liters(shown.low_ml)} to {liters(shown.high_ml)})"
-  }
-}
-
-// Rounds to tenths of a liter, but never past the capacity, which may not be a whole tenth.
-fn Quantity.rounded(self) -> Quantity {
-  // The bounds are rounded outward, so that they still hold.
-  claim @low_ml - 100 < result.low_ml <= @low_ml
-  claim @high_ml <= result.high_ml < @high_ml + 100
-  claim (result.best_ml - @best_ml).abs() <= 50
-  claim 0 <= result.low_ml <= result.best_ml <= result.high_ml <= @capacity_ml
-
-  Quantity {
-    ..self,
-    low_ml: @low_ml / 100 * 100,
-    best_ml: min((@best_ml + 50) / 100 * 100, @capacity_ml),
-    high_ml: min(@high_ml.round_up(100), @capacity_ml),
-  }
-}
-
-// An exact amount, with one decimal place if that's enough, and otherwise three.
-fn liters(ml: Milliliters) -> Text {
-  if ml % 100 == 0 { return "{ml / 1000}.{ml / 100 % 10}" }
-  "{ml / 1000}.{(ml % 1000).zero_pad(3)}"
-}
-
-// The needle closes one part in this many of the gap, at each reading.
-pub type Damping = Int where 1 <= it <= 100
-
-// Whether `shown` is `found`, with its needle one step on from last_ml and nothing else changed.
-pub spec fn is_damped(shown: Quantity, found: Quantity, last_ml: Int, damping: Damping) -> Bool {
-  step_ml = ((found.best_ml - last_ml).abs() + damping - 1) / damping
-  expected_ml = if last_ml <= found.best_ml {
-    max(last_ml + step_ml, found.low_ml)
-  } else {
-    min(last_ml - step_ml, found.high_ml)
-  }
-
-  shown.best_ml == expected_ml
-    and shown.low_ml == found.low_ml
-    and shown.high_ml == found.high_ml
-    and shown.capacity_ml == found.capacity_ml
-    and shown.surface == found.surface
-}
-
-// Moves the needle one step from last_ml toward the quantity that was found.
-pub fn damp(found: Quantity, last_ml: Milliliters, damping: Damping) -> Quantity {
-  // The step is rounded up, or the needle would stall short of its mark.
-  gap_ml = found.best_ml - last_ml
-  moved_ml = last_ml + gap_ml.sign() * gap_ml.abs().ceil_div(damping)
-
-  // The needle mustn't lag so far that it shows an amount that the probes have ruled out.
-  Quantity { ..found, best_ml: moved_ml.clamp(found.low_ml, found.high_ml) }
 }
 
 // Returns none if it turns out that no surface in the envelope fits every probe.
