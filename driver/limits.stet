@@ -1,7 +1,7 @@
 // The limits that the probes put on a surface's height, where each of them stands.
 
 import ./envelope { max_probes }
-import ./geometry { Span, Surface }
+import ./geometry { ExactSurface, Span, Surface }
 import ./probe { Probe, Status }
 
 // Which probes set the limits.
@@ -53,5 +53,12 @@ pub fn keeps(surface: Surface, probes: [Probe], limits: Limits) -> Bool {
 pub spec fn is_within(surface: Surface, probes: [Probe], limits: Limits) -> Bool {
   probes.size <= max_probes and every i in 0..probes.size {
     limits[i].has(surface.height_um(probes[i].x_mm, probes[i].y_mm))
+  }
+}
+
+// The same, for a surface that needn't have whole numbers.
+pub spec fn passes_through(surface: ExactSurface, probes: [Probe], limits: Limits) -> Bool {
+  probes.size <= max_probes and every i in 0..probes.size {
+    limits[i].holds(surface.height_um(probes[i].x_mm, probes[i].y_mm), surface.unit)
   }
 }

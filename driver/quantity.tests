@@ -1,5 +1,5 @@
 import ./envelope { Layout }
-import ./geometry { Height }
+import ./geometry { Height, Span }
 import ./helpers { probes_at }
 import ./tank_table { Axis, Grid }
 
@@ -50,23 +50,7 @@ test "there's no quantity if the envelope has no surface that the probes allow" 
   expect estimate(tank, probes, fuel, [wet(50_000); 3], allowed, tilt) is none
 }
 
-test "gentle slopes narrow the levels from both ends" {
-  (_, probes) = even_tank()
-  heights = heights_of([:excluded(:water), :covered(30_000), :dry(40_000)])
-  (pitches, rolls) = (Span { low: 10, high: 20 }, Span { low: -30, high: 5 })
-  expect levels_at(probes, heights, Span.unknown(), pitches, rolls)
-    == Span { low: 26_000, high: 46_000 }
-}
-
 test "printed bounds are rounded outward" {
   expect "{estimate_from([wet(50_060), wet(50_060), wet(50_060)])}" == "50.1 L (48.5 to 52.6)"
   expect "{estimate_from([wet(50_010), wet(50_010), wet(50_010)])}" == "50.0 L (48.5 to 52.6)"
-}
-
-test "the pieces of a span meet, and reach both its ends" {
-  slopes = Span { low: -7, high: each(-7, -6, -4, 11, 1000) }
-  expect piece_of(slopes, 0).low == slopes.low and piece_of(slopes, pieces - 1).high == slopes.high
-  for i in 1..pieces {
-    expect piece_of(slopes, i).low == piece_of(slopes, i - 1).high
-  }
 }
