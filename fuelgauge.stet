@@ -14,7 +14,7 @@ part gauge_rules
 
 import ./driver/envelope { Layout, ProbeSet, Verdict, max_probes }
 import ./driver/fit
-import ./driver/geometry { ExactSurface, as_exact }
+import ./driver/geometry { ExactSurface, Slopes, as_exact }
 import ./driver/probe { all_allow, allows, no_probe, none_reads_low, touches_fuel }
 import ./driver/quantity { bounds_fuel_under, is_damped }
 import ./driver/tank_table
@@ -249,52 +249,42 @@ fn Gauge.usable_reference(self, timings: Timings) -> u32? {
   if timings.reference is some(ticks) and ticks > @circuit.error_ticks() { ticks } else { none }
 }
 
+// The steps from timings to an outcome. Each probe is judged by its own count, then the probes are
+// compared with each other, and those that are left give the quantity. A tilt narrows the slopes
+// that they're compared at, lets the comparison find more water, and steers the estimate.
 fn Gauge.interpret(self, timings: Timings, tilt: Tilt?) -> Reading {
   claim never panics
   claim result.statuses.size == @probes.size
   claim result.excluded == exclusions(@probes, result.statuses)
 
   // Each status comes from that probe's own count, unless the cross-check has dropped it.
-  claim if @usable_reference(timings) is none or @is_too_steep(tilt) {
-    result.statuses == @sense_all(timings)
+  claim if @usable_reference(timings) is not none and @slopes(tilt) is some(slopes) {
+    @is_fair_cross_check(@sense_all(timings), result.statuses, slopes, tilt is not none)
   } else {
-    @is_fair_cross_check(@sense_all(timings), result.statuses, tilt)
+    result.statuses == @sense_all(timings)
   }
 
   // The outcome comes from those statuses alone, and an excluded one has no height.
   claim result.outcome
     == if @usable_reference(timings) is none {
       :no_reading(:no_reference)
-    } else if @is_too_steep(tilt) {
-      :no_reading(:too_steep)
+    } else if @slopes(tilt) is some(slopes) {
+      @conclude(result.statuses, @solve(result.statuses, slopes), tilt)
     } else {
-      @conclude(result.statuses, @solve(result.statuses, tilt), tilt)
+      :no_reading(:too_steep)
     }
 
   var statuses = @sense_all(timings)
   outcome: Outcome = if @usable_reference(timings) is none {
     :no_reading(:no_reference)
-  } else if @is_too_steep(tilt) {
-    :no_reading(:too_steep)
-  } else {
-    verdict = @cross_check(edit statuses, tilt)
+  } else if @slopes(tilt) is some(slopes) {
+    verdict = @cross_check(edit statuses, slopes, tilt is not none)
     @conclude(statuses, verdict, tilt)
+  } else {
+    :no_reading(:too_steep)
   }
 
   Reading { outcome, excluded: exclusions(@probes, statuses), statuses }
-}
-
-fn Gauge.is_too_steep(self, tilt: Tilt?) -> Bool {
-  given = tilt else return false
-  not geometry.is_covered(given, @tank.grid.pitches.span(), @tank.grid.rolls.span())
-}
-
-// The pitches and the rolls that the surface may have.
-fn Gauge.slopes(self, tilt: Tilt?) -> (Span, Span) {
-  require not @is_too_steep(tilt)
-
-  given = tilt else return (@tank.grid.pitches.span(), @tank.grid.rolls.span())
-  geometry.slopes_of(given)
 }
 
 fn Gauge.sense_all(self, timings: Timings) -> List<Status> {
@@ -311,42 +301,78 @@ fn Gauge.sense_all(self, timings: Timings) -> List<Status> {
   statuses
 }
 
-// A trace of water leaves a probe in range, and shows only against the others. So if they disagree,
-// this excludes every probe that could be the cause, and tries the rest. With a tilt, it first
-// excludes those that are surely fouled, however many there are.
-fn Gauge.cross_check(self, edit statuses: [Status], tilt: Tilt?) -> Verdict {
-  require statuses.size == @probes.size, not @is_too_steep(tilt)
-  claim @is_fair_cross_check(old statuses, statuses, tilt)
-  claim result == @solve(statuses, tilt)
-
-  if tilt is not none {
-    (pitches, rolls) = @slopes(tilt)
-    exclude(edit statuses, @layout.surely_high(statuses, pitches, rolls), :water)
+// The slopes that the surface may have, which are the tilt's, or without one the table's. It's none
+// if the tilt is too steep for the table.
+fn Gauge.slopes(self, tilt: Tilt?) -> Slopes? {
+  claim if result is some(slopes) {
+    every surface: ExactSurface { slopes.holds(surface) == @expects(surface, tilt) }
   }
 
-  prove every surface: ExactSurface {
+  given = tilt else return @table_slopes()
+  @table_slopes().narrowed_to(given)
+}
+
+fn Gauge.table_slopes(self) -> Slopes {
+  Slopes { pitches: @tank.grid.pitches.span(), rolls: @tank.grid.rolls.span() }
+}
+
+// A trace of water leaves a probe in range, and shows only against the others. This excludes the
+// probes that may have one, and returns the verdict on the rest.
+fn Gauge.cross_check(self, edit statuses: [Status], slopes: Slopes, has_tilt: Bool) -> Verdict {
+  require statuses.size == @probes.size
+  claim @is_fair_cross_check(old statuses, statuses, slopes, has_tilt)
+  claim result == @solve(statuses, slopes)
+
+  // Without a tilt, it takes it that just one probe has a trace, so a lone suspect is that one.
+  if not has_tilt {
+    return @drop_suspects(edit statuses, slopes, lone_fault: :water)
+  }
+
+  // With one, any number may have. So even a lone suspect may be sound.
+  @drop_surely_fouled(edit statuses, slopes)
+  @drop_suspects(edit statuses, slopes, lone_fault: :suspect)
+}
+
+// Excludes each probe that reads too high for these slopes, even if all the others hold water too.
+fn Gauge.drop_surely_fouled(self, edit statuses: [Status], slopes: Slopes) {
+  require statuses.size == @probes.size
+
+  // If just one probe reads too high, this drops that one or none.
+  claim every surface: ExactSurface {
     every fouled in 0..statuses.size {
-      if @expects(surface, tilt) and all_allow(@probes, old statuses, surface, fouled) {
+      if slopes.holds(surface) and all_allow(@probes, old statuses, surface, fouled) {
         (every i in 0..statuses.size { i == fouled or statuses[i] == (old statuses)[i] })
           and (statuses == old statuses or all_allow(@probes, statuses, surface, no_probe))
       }
     }
   } by {
-    true_tilt_is_covered(self, tilt, surface)
     excluded_probe_allows_all(self, fouled, surface)
     prove none_reads_low(@probes, old statuses, surface)
   }
 
-  verdict = @solve(statuses, tilt)
-  :disagree(suspects) = verdict else return verdict
+  exclude(edit statuses, @layout.surely_high(statuses, slopes.pitches, slopes.rolls), :water)
+}
 
-  // Even a lone suspect may be sound, if several others hold water.
-  exclude(
-    edit statuses,
-    suspects,
-    if tilt is none and suspects.count() == 1 { :water } else { :suspect },
-  )
-  @solve(statuses, tilt)
+// If the probes disagree, this excludes each that could alone be the cause, and tries the rest. If
+// there's just one of those, it's given lone_fault.
+fn Gauge.drop_suspects(
+  self,
+  edit statuses: [Status],
+  slopes: Slopes,
+  lone_fault: Fault,
+) -> Verdict {
+  require statuses.size == @probes.size
+
+  verdict = @solve(statuses, slopes)
+  :disagree(suspects) = verdict else return verdict
+  exclude(edit statuses, suspects, if suspects.count() == 1 { lone_fault } else { :suspect })
+  @solve(statuses, slopes)
+}
+
+fn Gauge.solve(self, statuses: [Status], slopes: Slopes) -> Verdict {
+  require statuses.size == @probes.size
+
+  @layout.solve(statuses, slopes.pitches, slopes.rolls)
 }
 
 fn exclude(edit statuses: [Status], chosen: ProbeSet, fault: Fault) {
@@ -365,9 +391,10 @@ fn exclude(edit statuses: [Status], chosen: ProbeSet, fault: Fault) {
   }
 }
 
+// The quantity that the probes in use give, or the reason that they give none.
 fn Gauge.conclude(self, statuses: [Status], verdict: Verdict, tilt: Tilt?) -> Outcome {
-  require statuses.size == @probes.size, not @is_too_steep(tilt)
-  proved require verdict == @solve(statuses, tilt)
+  require statuses.size == @probes.size
+  proved require if verdict is :agree(allowed) { allowed.is_within(@table_slopes()) }
   claim if result is :quantity(found) { found.capacity_ml == @tank.capacity_ml }
   claim if result is :quantity(found) {
     (found.surface is not none) == statuses.any(status => status is :wet(_, _))
@@ -376,7 +403,9 @@ fn Gauge.conclude(self, statuses: [Status], verdict: Verdict, tilt: Tilt?) -> Ou
   claim (result is :no_reading(:too_few_probes))
     == (statuses.size - statuses.count(status => status is :excluded(_)) < min_probes)
   claim every surface: ExactSurface {
-    if @expects(surface, tilt) and all_allow(@probes, statuses, surface, no_probe) {
+    if verdict is :agree(allowed)
+        and allowed.holds(surface)
+        and all_allow(@probes, statuses, surface, no_probe) {
       result is :no_reading(:too_few_probes)
         or (result is :quantity(found) and bounds_fuel_under(found, surface, @tank))
     }
@@ -392,13 +421,6 @@ fn Gauge.conclude(self, statuses: [Status], verdict: Verdict, tilt: Tilt?) -> Ou
   }
 
   :no_reading(if tilt is none { :probes_disagree } else { :tilt_disagrees })
-}
-
-fn Gauge.solve(self, statuses: [Status], tilt: Tilt?) -> Verdict {
-  require statuses.size == @probes.size, not @is_too_steep(tilt)
-
-  (pitches, rolls) = @slopes(tilt)
-  @layout.solve(statuses, pitches, rolls)
 }
 
 fn exclusions(probes: [Probe], statuses: [Status]) -> List<Exclusion> {

@@ -26,6 +26,7 @@ internal proof fn bounds_have_the_real_fuel(
   }
 
   if gauge.is_too_steep(tilt) { return }
+  true_tilt_is_covered(gauge, tilt, surface)
   prove every i in 0..gauge.probes.size {
     allows(reading.statuses[i], gauge.probes[i], surface, false)
   } by {
@@ -54,7 +55,8 @@ internal proof fn depths_are_real(
 internal proof fn quantity_comes_from_the_fit(gauge: Gauge, timings: Timings, tilt: Tilt?) {
   spec reading = gauge.interpret(timings, tilt)
   claim if reading.outcome is :quantity(found) {
-    gauge.solve(reading.statuses, tilt) is :agree(allowed)
+    gauge.slopes(tilt) is some(slopes)
+      and gauge.solve(reading.statuses, slopes) is :agree(allowed)
       and quantity.follows_fit(
         found, gauge.tank, gauge.probes, gauge.fuel, reading.statuses, allowed, tilt,
       )
@@ -75,10 +77,11 @@ internal proof fn excluded_probes_dont_count(gauge: Gauge, a: Timings, b: Timing
   claim first.outcome == second.outcome
 
   prove probe.differ_only_in_faults(first.statuses, second.statuses)
-  if gauge.is_too_steep(tilt) { return }
-  (pitches, rolls) = gauge.slopes(tilt)
-  envelope.solve_ignores_faults(gauge.layout, first.statuses, second.statuses, pitches, rolls)
-  if gauge.solve(first.statuses, tilt) is :agree(allowed) {
+  slopes = gauge.slopes(tilt) else return
+  envelope.solve_ignores_faults(
+    gauge.layout, first.statuses, second.statuses, slopes.pitches, slopes.rolls,
+  )
+  if gauge.solve(first.statuses, slopes) is :agree(allowed) {
     quantity.estimate_ignores_faults(
       gauge.tank, gauge.probes, gauge.fuel, first.statuses, second.statuses, allowed, tilt,
     )
@@ -272,14 +275,21 @@ internal proof fn fit_agrees_with_the_probes(
   prove fit.agrees(other, gauge.probes, reading.statuses)
   if reading.outcome is :quantity(found)
       and found.surface is some(fitted)
-      and gauge.solve(reading.statuses, tilt) is :agree(allowed) {
+      and gauge.slopes(tilt) is some(slopes)
+      and gauge.solve(reading.statuses, slopes) is :agree(allowed) {
     prove allowed.holds(as_exact(other))
     prove allowed.has(other)
     prove fit.agrees(fitted, gauge.probes, reading.statuses)
   }
 }
 
-spec fn Gauge.is_fair_cross_check(self, before: [Status], after: [Status], tilt: Tilt?) -> Bool {
+spec fn Gauge.is_fair_cross_check(
+  self,
+  before: [Status],
+  after: [Status],
+  slopes: Slopes,
+  has_tilt: Bool,
+) -> Bool {
   require before.size == @probes.size, after.size == @probes.size
 
   // All that it may do is to blame water for a probe that reads some fuel.
@@ -289,13 +299,13 @@ spec fn Gauge.is_fair_cross_check(self, before: [Status], after: [Status], tilt:
 
   // It drops nothing if any flat surface fits every probe.
   spares_all = every surface: ExactSurface {
-    if @expects(surface, tilt) and all_allow(@probes, before, surface, no_probe) { after == before }
+    if slopes.holds(surface) and all_allow(@probes, before, surface, no_probe) { after == before }
   }
 
   // If one probe's reading too high would explain the rest, no other is blamed in its place.
   spares_others = every surface: ExactSurface {
     every fouled in 0..before.size {
-      if @expects(surface, tilt)
+      if slopes.holds(surface)
           and all_allow(@probes, before, surface, fouled)
           and touches_fuel(before[fouled]) {
         every i in 0..before.size {
@@ -309,7 +319,7 @@ spec fn Gauge.is_fair_cross_check(self, before: [Status], after: [Status], tilt:
 
   // With a true tilt, a probe that's right is at worst a suspect, however many read too high.
   spares_sound = every surface: ExactSurface {
-    if tilt is not none and @expects(surface, tilt) and none_reads_low(@probes, before, surface) {
+    if has_tilt and slopes.holds(surface) and none_reads_low(@probes, before, surface) {
       every i in 0..before.size {
         not allows(before[i], @probes[i], surface, false)
           or after[i] == before[i]
@@ -320,6 +330,8 @@ spec fn Gauge.is_fair_cross_check(self, before: [Status], after: [Status], tilt:
 
   only_drops and spares_all and spares_others and spares_sound
 }
+
+spec fn Gauge.is_too_steep(self, tilt: Tilt?) -> Bool { @slopes(tilt) is none }
 
 spec fn Gauge.covers(self, surface: ExactSurface) -> Bool {
   surface.is_in(geometry.all_levels, @tank.grid.pitches.span(), @tank.grid.rolls.span())
@@ -382,10 +394,9 @@ proof fn status_is_true(gauge: Gauge, timings: Timings, i: Size, surface: ExactS
 }
 
 proof fn excluded_probe_allows_all(gauge: Gauge, i: Size, surface: ExactSurface) {
-  require i < gauge.probes.size, gauge.covers(surface)
+  require i < gauge.probes.size
+  require surface.is_in(geometry.all_levels, geometry.all_slopes, geometry.all_slopes)
   claim every fault: Fault { allows(:excluded(fault), gauge.probes[i], surface, false) }
-
-  prove surface.is_in(geometry.all_levels, geometry.all_slopes, geometry.all_slopes)
 }
 
 proof fn true_tilt_is_covered(gauge: Gauge, tilt: Tilt?, surface: ExactSurface) {

@@ -8,7 +8,7 @@
 
 part envelope_proofs
 
-import ./geometry { ExactSurface, Span, Surface, all_levels, all_slopes }
+import ./geometry { ExactSurface, Slopes, Span, Surface, all_levels, all_slopes }
 import ./probe { Probe, Status, all_allow, allows, differ_only_in_faults, no_probe, none_reads_low }
 
 // The equations grow as the fourth power of this. There are 3,876 for 16 probes.
@@ -37,6 +37,10 @@ pub spec fn Envelope.holds(self, surface: ExactSurface) -> Bool {
 
 pub spec fn Envelope.has(self, surface: Surface) -> Bool {
   @level_um.has(surface.level_um) and @pitch.has(surface.pitch) and @roll.has(surface.roll)
+}
+
+pub spec fn Envelope.is_within(self, slopes: Slopes) -> Bool {
+  @pitch.is_within(slopes.pitches) and @roll.is_within(slopes.rolls)
 }
 
 // Some of a layout's probes, by their numbers.

@@ -65,20 +65,27 @@ pub type Margin = Int where 0 <= it <= 1000
 // way. They aren't Slopes, since a caller can pass on whatever its attitude is.
 pub data Tilt { pitch: Int, roll: Int, margin: Margin }
 
-// Whether the spans have all of the tilt. The margin is on their side, where it can't overflow.
-pub fn is_covered(tilt: Tilt, pitches: Span, rolls: Span) -> Bool {
-  pitches.low + tilt.margin <= tilt.pitch <= pitches.high - tilt.margin
-    and rolls.low + tilt.margin <= tilt.roll <= rolls.high - tilt.margin
+// The pitches and the rolls that a surface may have.
+pub data Slopes { pitches: Span, rolls: Span }
+  where pitches.is_within(all_slopes) and rolls.is_within(all_slopes)
+
+// Any level will do that a tank could have.
+pub spec fn Slopes.holds(self, surface: ExactSurface) -> Bool {
+  surface.is_in(all_levels, @pitches, @rolls)
 }
 
-// The pitches and the rolls that are within the tilt.
-pub fn slopes_of(tilt: Tilt) -> (Span, Span) {
-  require is_covered(tilt, all_slopes, all_slopes)
+// The slopes that are within the tilt, or none if part of it is outside these.
+pub fn Slopes.narrowed_to(self, tilt: Tilt) -> Slopes? {
+  Slopes {
+    pitches: try narrowed(@pitches, tilt.pitch, tilt.margin),
+    rolls: try narrowed(@rolls, tilt.roll, tilt.margin),
+  }
+}
 
-  (
-    Span { low: tilt.pitch - tilt.margin, high: tilt.pitch + tilt.margin },
-    Span { low: tilt.roll - tilt.margin, high: tilt.roll + tilt.margin },
-  )
+fn narrowed(outer: Span, slope: Int, margin: Margin) -> Span? {
+  // The margin is on the span's side, where it can't overflow.
+  if not (outer.low + margin <= slope <= outer.high - margin) { return none }
+  Span { low: slope - margin, high: slope + margin }
 }
 
 // Whether the tilt has this surface's slopes. Any level will do that a tank could have.
