@@ -1,6 +1,6 @@
 // A tank's volume at a grid of levels and slopes, and interpolation between them.
 
-part tank_table_proofs
+part extremes, survey, tank_table_proofs
 
 import ./geometry { ExactSurface, Level, Span, Surface, all_levels, max_level_um }
 
@@ -18,14 +18,6 @@ fn Axis.point(self, index: Int) -> Int {
   require 0 <= index < @count
 
   @first + index * @step
-}
-
-// The same, once each step is cut into this many parts.
-fn Axis.fine_point(self, index: Int, parts: Int) -> Int {
-  require 1 <= parts <= 32, 0 <= index <= (@count - 1) * parts
-  claim @first <= result <= @last()
-
-  @first + index * @step / parts
 }
 
 pub fn Axis.last(self) -> Int { @first + (@count - 1) * @step }
@@ -103,106 +95,6 @@ pub fn TankTable.new(
   TankTable { grid, capacity_ml, tolerance_ml, volumes }
 }
 
-// Makes a table from a function that gives the real volume under a surface. The tolerance is an
-// estimate, from trying the table on a finer grid.
-pub fn TankTable.survey(
-  grid: Grid,
-  capacity_ml: Milliliters,
-  volume_under: fn(Surface) -> Milliliters,
-) -> TankTable fails BadTable {
-  var volumes = List<Milliliters>()
-  grid.each_surface(1, 1, 1, surface => volumes.push(volume_under(surface)))
-  chart = TankTable(grid, capacity_ml, 0, volumes)
-
-  // Two bends between two samples could hide each other, as a floor and a roof do above a deep
-  // sump. So the table gains at most a 32nd of the tank from one sampled level to the next.
-  level_parts = (32 * chart.largest_step_ml(grid.levels_um, 1)).ceil_div(max(capacity_ml, 1))
-  pitches = chart.sampling(grid.pitches, grid.levels_um.count * grid.rolls.count)
-  rolls = chart.sampling(grid.rolls, grid.levels_um.count)
-  var worst: Milliliters = 0
-  grid.each_surface(pitches.parts, rolls.parts, level_parts.clamp(4, 32), surface => {
-    worst = max(worst, (chart.volume_ml(surface) - volume_under(surface)).abs())
-  })
-
-  // Most floors and roofs are level, so that's tried too, even if it's between the samples.
-  if grid.covers(0, 0) {
-    for k in 0..=(grid.levels_um.count - 1) * 32 {
-      surface = Surface { level_um: grid.levels_um.fine_point(k, 32), pitch: 0, roll: 0 }
-      worst = max(worst, (chart.volume_ml(surface) - volume_under(surface)).abs())
-    }
-  }
-
-  unsampled = pitches.unsampled_ml + rolls.unsampled_ml
-
-  // A sharp bend between two samples can be a third worse than either, and both sides were rounded.
-  // But no two volumes can be further apart than the largest volume.
-  TankTable { ..chart, tolerance_ml: min(worst + worst / 3 + 3 + unsampled, max_volume_ml) }
-}
-
-// The most that the volume changes in one step of an axis, whose entries are `stride` apart.
-fn TankTable.largest_step_ml(self, axis: Axis, stride: Size) -> Milliliters {
-  require stride > 0
-
-  var largest: Milliliters = 0
-  for at in stride..@volumes.size {
-    if at / stride % axis.count == 0 { continue }
-    largest = max(largest, (@volumes[at] - @volumes[at - stride]).abs())
-  }
-
-  largest
-}
-
-// This limits the time that a survey takes.
-const max_slope_parts = 16
-
-// The parts that a survey cuts each step of a slope into, and what it allows for the gaps.
-data Sampling { parts: Int, unsampled_ml: Milliliters } where 1 <= parts <= max_slope_parts
-
-// The error has a peak where the surface lies along a floor or a roof, and the more that a step
-// changes the volume, the narrower that is. So a part should change at most a 64th of the tank.
-fn TankTable.sampling(self, slopes: Axis, stride: Size) -> Sampling {
-  require stride > 0
-
-  step_ml = @largest_step_ml(slopes, stride)
-  wanted = max((64 * step_ml).ceil_div(max(@capacity_ml, 1)), 1).round_up(4)
-  parts = min(min(wanted, max_slope_parts), slopes.step)
-
-  // There may be too few samples, and they can only be at whole slopes, so they may be uneven.
-  // Then this allows for what a part, or a millimeter per meter, can change.
-  unsampled_ml = if parts < wanted {
-    step_ml.ceil_div(parts)
-  } else if slopes.step % parts != 0 {
-    step_ml.ceil_div(slopes.step)
-  } else {
-    0
-  }
-
-  Sampling { parts, unsampled_ml }
-}
-
-// Visits surfaces in the table's order, with each step of the grid cut into this many parts.
-inline fn Grid.each_surface(
-  self,
-  pitch_parts: Int,
-  roll_parts: Int,
-  level_parts: Int,
-  visit: fn(Surface),
-) {
-  require 1 <= pitch_parts <= max_slope_parts, 1 <= roll_parts <= max_slope_parts
-  require 1 <= level_parts <= 32
-
-  for i in 0..=(@pitches.count - 1) * pitch_parts {
-    pitch = @pitches.fine_point(i, pitch_parts)
-    for j in 0..=(@rolls.count - 1) * roll_parts {
-      roll = @rolls.fine_point(j, roll_parts)
-      for k in 0..=(@levels_um.count - 1) * level_parts {
-        level_um = @levels_um.fine_point(k, level_parts)
-        visit(Surface { level_um, pitch, roll })
-      }
-    }
-  }
-}
-
 // The volume under a surface, by trilinear interpolation.
 pub fn TankTable.volume_ml(self, surface: Surface) -> Milliliters {
   require @grid.covers(surface.pitch, surface.roll)
@@ -223,127 +115,6 @@ pub fn TankTable.volume_ml(self, surface: Surface) -> Milliliters {
   @grid.blend(@corners(cell, surface.level_um), pitch_past, roll_past)
 }
 
-internal data Volumes { least_ml: Milliliters, most_ml: Milliliters }
-
-internal spec fn Volumes.has(self, volume_ml: Int) -> Bool { @least_ml <= volume_ml <= @most_ml }
-
-internal fn Volumes.joined(self, other: Volumes) -> Volumes {
-  Volumes { least_ml: min(@least_ml, other.least_ml), most_ml: max(@most_ml, other.most_ml) }
-}
-
-// The least and the most that the table gives over a range of slopes. It takes the slopes one cell
-// of the grid at a time, and asks levels_at which levels go with those pitches and rolls. It
-// returns none if no level goes with any.
-internal inline fn TankTable.extremes(
-  self,
-  pitches: Span,
-  rolls: Span,
-  levels_at: pure fn(Span, Span) -> Span?,
-) -> Volumes? {
-  require @grid.covers(pitches.low, rolls.low), @grid.covers(pitches.high, rolls.high)
-  require not pitches.is_empty(), not rolls.is_empty()
-  claim if result is some(found) { found.least_ml <= found.most_ml }
-  claim every surface: ExactSurface {
-    if is_offered(surface, pitches, rolls, levels_at) {
-      result is some(found) and found.has(@exact_volume_ml(surface))
-    }
-  }
-
-  prove every surface: ExactSurface {
-    if surface.is_in(all_levels, pitches, rolls) {
-      @grid.pitches.has_in_part(pitches, surface.pitch, surface.unit)
-        and @grid.rolls.has_in_part(rolls, surface.roll, surface.unit)
-    }
-  } by {
-    part_has_value(@grid.pitches, pitches, surface.pitch, surface.unit)
-    part_has_value(@grid.rolls, rolls, surface.roll, surface.unit)
-  }
-
-  var least: Milliliters = max_volume_ml, most: Milliliters = 0
-  for i in @grid.pitches.cell_of(pitches.low)..@grid.pitches.cell_of(pitches.high) + 1 {
-    invariant every surface: ExactSurface {
-      if is_offered(surface, pitches, rolls, levels_at) and @grid.puts_before(i, 0, surface) {
-        least <= @exact_volume_ml(surface) <= most
-      }
-    }
-
-    some_pitches = @grid.pitches.part_of(pitches, i)
-    for j in @grid.rolls.cell_of(rolls.low)..@grid.rolls.cell_of(rolls.high) + 1 {
-      invariant every surface: ExactSurface {
-        if is_offered(surface, pitches, rolls, levels_at) and @grid.puts_before(i, j, surface) {
-          least <= @exact_volume_ml(surface) <= most
-        }
-      }
-
-      some_rolls = @grid.rolls.part_of(rolls, j)
-      levels = levels_at(some_pitches, some_rolls) else continue
-      found = @extremes_in(Cell { pitch: i, roll: j }, levels, some_pitches, some_rolls)
-      (least, most) = (min(least, found.least_ml), max(most, found.most_ml))
-    }
-  }
-
-  if least <= most { Volumes { least_ml: least, most_ml: most } } else { none }
-}
-
-// Whether a surface has these slopes, and levels_at gives its level for any part of them that it
-// has.
-internal spec fn is_offered(
-  surface: ExactSurface,
-  pitches: Span,
-  rolls: Span,
-  levels_at: pure fn(Span, Span) -> Span?,
-) -> Bool {
-  surface.is_in(all_levels, pitches, rolls) and every some_pitches: Span {
-    every some_rolls: Span {
-      if surface.is_in(all_levels, some_pitches, some_rolls)
-          and levels_at(some_pitches, some_rolls) returns found {
-        found is some(levels) and levels.holds(surface.level_um, surface.unit)
-      }
-    }
-  }
-}
-
-// Volume never falls as the level rises, and within a cell it's linear in each slope. So the
-// extremes are at the ends of all three.
-fn TankTable.extremes_in(self, cell: Cell, levels: Span, pitches: Span, rolls: Span) -> Volumes {
-  require @grid.pitches.step_has(cell.pitch, pitches), @grid.rolls.step_has(cell.roll, rolls)
-  claim every surface: ExactSurface {
-    if @grid.puts_in(cell, surface) and surface.is_in(levels, pitches, rolls) {
-      result.has(@exact_volume_ml(surface))
-    }
-  } by {
-    edges_cover_box(result, self, cell, levels, pitches, rolls, surface)
-  }
-
-  (a, b, c, d) = @at_ends(cell, levels.low, pitches, rolls)
-  (e, f, g, h) = @at_ends(cell, levels.high, pitches, rolls)
-  Volumes { least_ml: min(min(a, b), min(c, d)), most_ml: max(max(e, f), max(g, h)) }
-}
-
-// The volumes at a level, for each end of these pitches with each end of these rolls.
-fn TankTable.at_ends(
-  self,
-  cell: Cell,
-  level_um: Int,
-  pitches: Span,
-  rolls: Span,
-) -> (Milliliters, Milliliters, Milliliters, Milliliters) {
-  require @grid.pitches.step_has(cell.pitch, pitches), @grid.rolls.step_has(cell.roll, rolls)
-  claim result.0 == @in_cell(cell.pitch, cell.roll, level_um, pitches.low, rolls.low)
-  claim result.1 == @in_cell(cell.pitch, cell.roll, level_um, pitches.low, rolls.high)
-  claim result.2 == @in_cell(cell.pitch, cell.roll, level_um, pitches.high, rolls.low)
-  claim result.3 == @in_cell(cell.pitch, cell.roll, level_um, pitches.high, rolls.high)
-
-  corners = @corners(cell, level_um)
-  (pitch, roll) = (@grid.pitches.point(cell.pitch), @grid.rolls.point(cell.roll))
-  (
-    @grid.blend(corners, pitches.low - pitch, rolls.low - roll),
-    @grid.blend(corners, pitches.low - pitch, rolls.high - roll),
-    @grid.blend(corners, pitches.high - pitch, rolls.low - roll),
-    @grid.blend(corners, pitches.high - pitch, rolls.high - roll),
-  )
-}
-
 // The slopes between two neighboring pitches and two neighboring rolls, by the lower indexes.
 data Cell { pitch: Size, roll: Size }
 
@@ -353,18 +124,6 @@ fn Axis.cell_of(self, value: Int) -> Size {
   claim result < @count - 1 and @point(result) <= value <= @point(result + 1)
 
   min((value - @first) / @step, @count - 2)
-}
-
-fn Axis.step_has(self, cell: Size, span: Span) -> Bool {
-  cell < @count - 1 and @point(cell) <= span.low <= span.high <= @point(cell) + @step
-}
-
-fn Axis.part_of(self, span: Span, cell: Size) -> Span {
-  require @first <= span.low <= span.high <= @last()
-  require @cell_of(span.low) <= cell <= @cell_of(span.high)
-  claim @step_has(cell, result)
-
-  Span { low: max(span.low, @point(cell)), high: min(span.high, @point(cell + 1)) }
 }
 
 // The volumes at a level for a cell's four corners, with the two at the lower pitch first.
