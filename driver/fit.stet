@@ -11,7 +11,7 @@ import ./geometry { Span, Surface, Tilt }
 import ./least_squares { LeastSquares, Sums, only_depths_are_summed, wet_sums }
 import ./limits { keeps, limits_of, no_limits }
 import ./probe { Fuel, Probe, Status, differ_only_in_faults }
-import ./search { Aim, Spread }
+import ./search { Aim, Points }
 
 // A surface in the envelope, or none if no probe has a depth. If no whole slopes suit the probes
 // that limit it, it's the one that comes closest.
@@ -44,12 +44,7 @@ fn fit_without_tilt(probes: [Probe], statuses: [Status], sums: Sums, allowed: En
   require statuses.size == probes.size, probes.size <= max_probes, not allowed.is_empty()
 
   squares = LeastSquares(sums, middle(allowed.pitch), middle(allowed.roll))
-  aim = Aim {
-    through: squares.centroid,
-    pitch: squares.pitch,
-    roll: squares.roll,
-    measure: :heights(squares.spread),
-  }
+  aim = Aim { points: squares.depths, pitch: squares.pitch, roll: squares.roll, measure: :heights }
 
   own = aim.best_in(allowed)
   dry_or_covered = limits_of(statuses, :dry_or_covered)
@@ -75,7 +70,7 @@ fn fit_with_tilt(
 
   // The wet probes' limits keep the surface near the depths, so the nearest slopes are the best.
   // Squared errors would take an open one far from the tilt, to gain less than a probe can tell.
-  aim = Aim { through: squares.centroid, pitch, roll, measure: :slopes }
+  aim = Aim { points: squares.depths, pitch, roll, measure: :slopes }
 
   // The wet probes' own fit comes first, so that the others only move it if they rule it out.
   var own = aim.best_in(allowed)
@@ -94,7 +89,7 @@ const max_settled_error = 8.0
 // line in any direction, so this takes the slopes along and across the line that they're nearest
 // to. Neither affects the other.
 fn slopes_to_aim_for(squares: LeastSquares, noise: F64, tilt: Tilt) -> (F64, F64) {
-  Spread { xx, xy, yy, .. } = squares.spread
+  Points { xx, xy, yy, .. } = squares.depths
   angle = (2.0 * xy).atan2(xx - yy) / 2.0
   (cos, sin) = (angle.cos(), angle.sin())
   var pitch = squares.pitch, roll = squares.roll

@@ -1,7 +1,7 @@
 // Finds the flat surface that's nearest the wet probes' depths, by least squares.
 
 import ./probe { Fuel, Probe, Status, timer_error_um }
-import ./search { Point, Spread }
+import ./search { Points }
 
 // Sums over the wet probes, of positions in millimeters and heights (z) in micrometers.
 pub data Sums {
@@ -60,8 +60,8 @@ spec fn depth_of(status: Status) -> Status? {
 }
 
 // The surface with this pitch and roll through the depths' centroid has the least sum of squared
-// errors. The spread says how that sum grows from there.
-pub data LeastSquares { centroid: Point, pitch: F64, roll: F64, spread: Spread }
+// errors. Their offsets say how that sum grows from there.
+pub data LeastSquares { depths: Points, pitch: F64, roll: F64 }
 
 // Depths in a line, or a single one, fit many slopes equally well. So that there's always one
 // answer, the slopes are pulled toward likely ones, about as hard as by two probes 5 mm apart.
@@ -79,9 +79,8 @@ pub fn LeastSquares.new(sums: Sums, likely_pitch: F64, likely_roll: F64) -> Leas
 
   determinant = xx * yy - xy * xy
   LeastSquares {
-    centroid: Point { x, y, z },
+    depths: Points { count, x, y, z, xx, xy, yy },
     pitch: (xz * yy - yz * xy) / determinant,
     roll: (yz * xx - xz * xy) / determinant,
-    spread: Spread { count, xx, xy, yy },
   }
 }

@@ -7,31 +7,30 @@ import ./geometry { Slope, Span, Surface, all_levels }
 import ./limits { Limits, is_within, no_limits }
 import ./probe { Probe }
 
-// A position in millimeters, and a height (z) in micrometers.
-pub data Point { x: F64, y: F64, z: F64 }
+// Where some points are: their centroid, with x and y in millimeters and the height z in
+// micrometers, and the sums of products of their offsets from it.
+pub data Points { count: F64, x: F64, y: F64, z: F64, xx: F64, xy: F64, yy: F64 }
 
-// The ideal surface, which has this pitch and roll and passes through this point.
-pub data Aim { through: Point, pitch: F64, roll: F64, measure: Measure }
+// The ideal surface, which has this pitch and roll and passes through the points' centroid.
+pub data Aim { points: Points, pitch: F64, roll: F64, measure: Measure }
 
-// How another surface's distance from the ideal one is measured.
+// How another surface's distance from the ideal one is measured. Don't move floats into just one
+// case: the build can work out both costs, and multiplying unset ones doubled the search's time.
 pub type Measure =
-  | heights(Spread)  // By the squares of its errors in height, at some points.
-  | slopes           // By the squares of its errors in pitch and roll. Its level costs nothing.
-
-// How many points there are, and the sums of products of their offsets from their centroid.
-pub data Spread { count: F64, xx: F64, xy: F64, yy: F64 }
+  | heights  // By the squares of its errors in height, at the points.
+  | slopes   // By the squares of its errors in pitch and roll. Its level costs nothing.
 
 // What it costs to miss the ideal level, pitch and roll by these amounts.
-inline fn Measure.cost(self, up: F64, along: F64, across: F64) -> F64 {
-  match self {
-    :heights(Spread { count, xx, xy, yy }) =>
-      count * up * up + xx * along * along + (2.0 * xy * along + yy * across) * across
+inline fn Aim.cost(self, up: F64, along: F64, across: F64) -> F64 {
+  Points { count, xx, xy, yy, .. } = @points
+  match @measure {
+    :heights => count * up * up + xx * along * along + (2.0 * xy * along + yy * across) * across
     :slopes => along * along + across * across
   }
 }
 
 fn Aim.best_level(self, pitch: Slope, roll: Slope) -> F64 {
-  @through.z - F64(pitch) * @through.x - F64(roll) * @through.y
+  @points.z - F64(pitch) * @points.x - F64(roll) * @points.y
 }
 
 // The best surface in the envelope, whatever the probes allow. That seldom takes a search.
@@ -151,7 +150,7 @@ fn Aim.best_at(
 
   ideal = @best_level(pitch, roll)
   level = if low <= high { min(max(ideal, F64(low)), F64(high)) } else { F64(low + high) / 2.0 }
-  cost = @measure.cost(level - ideal, F64(pitch) - @pitch, F64(roll) - @roll)
+  cost = @cost(level - ideal, F64(pitch) - @pitch, F64(roll) - @roll)
   choices = if low <= high { Span { low, high } } else { levels }
   Candidate {
     surface: Surface { level_um: nearest(choices, level), pitch, roll },
