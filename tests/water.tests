@@ -36,6 +36,11 @@ test "a trace in one of four probes can make an empty tank read 20 L" {
   expect "{scene.read()}" == "20.4 L (17.3 to 22.4)"
 }
 
+test "with three probes left, a trace in one can make an empty tank read 45 L" {
+  scene = Scene { probes: readme_probes, volume_ml: 0, conditions: [:shorted, :water(1.2)] }
+  expect "{scene.read()}" == "45.0 L (42.0 to 46.9); aft: never charged"
+}
+
 test "naming one fouled probe doesn't clear the others" {
   scene = Scene {
     volume_ml: 11_400,
