@@ -1,5 +1,5 @@
 // Measures how much water can pass for fuel on the 144 L tank, with a true tilt and without one.
-// README.md quotes the results.
+// Each figure is the worst that it finds, and not a limit.
 import ../demo/wing { chart, circuit, demo_probes, readme_probes, tank }
 import ../fuelgauge { ChargeTimer, Gauge, Milliliters, Probe, Tilt, avgas }
 import ../simulator { Rig }

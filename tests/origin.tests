@@ -1,4 +1,4 @@
-// What it costs to measure from an origin that's far from the tank. README.md quotes these figures.
+// What it costs to measure from an origin that's far from the tank. README.md quotes the farthest.
 import ../demo/wing { chart, circuit, demo_probes, tank }
 import ../fuelgauge { Axis, Gauge, Grid, Probe, TankTable, Tilt, avgas }
 import ../simulator { Plane }

@@ -164,7 +164,7 @@ test "without a tilt, the reason blames the table's slopes" {
   expect "{scene.read()}" == "no reading: no flat surface within the table's slopes fits the probes"
 }
 
-// README.md quotes the figures from here on.
+// README.md warns of the cases from here on.
 test "a trace in the lowest probe of an empty tank still passes for a puddle of fuel" {
   scene = Scene { probes: readme_probes, volume_ml: 0, pitch: -140.0, conditions: [:water(0.8)] }
   expect "{scene.read_with_true_tilt()}" == "14.9 L (12.3 to 18.0)"

@@ -1,4 +1,4 @@
-// Where the gauge's defense against water stops. README.md quotes these figures.
+// Where the gauge's defense against water stops. README.md quotes some of these figures.
 import ../demo/wing { readme_probes }
 import ./scene { Scene, water }
 
