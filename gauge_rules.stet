@@ -226,7 +226,7 @@ internal proof fn reason_is_true(
   }
 }
 
-// Rule 10. The same timings and tilt give the same reading. If each damped quantity is passed on,
+// Rule 9. The same timings and tilt give the same reading. If each damped quantity is passed on,
 // the needle gains at least a milliliter each time, until it shows that reading's own for good.
 internal proof fn needle_settles(
   reading: Reading,
@@ -254,7 +254,7 @@ spec fn needle_after(
   if reading.damped(last_ml, damping).outcome is :quantity(shown) { shown.best_ml } else { last_ml }
 }
 
-// Rule 11. If some surface with whole slopes within the tilt agrees with every probe in use, so
+// Rule 10. If some surface with whole slopes within the tilt agrees with every probe in use, so
 // does the fitted one. The tilt needn't be true, or the probes sound.
 internal proof fn fit_agrees_with_the_probes(
   gauge: Gauge,
