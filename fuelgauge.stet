@@ -347,6 +347,8 @@ fn Gauge.drop_surely_fouled(self, edit statuses: [Status], slopes: Slopes) {
     }
   } by {
     excluded_probe_allows_all(self, fouled, surface)
+
+    // That's all that `surely_high` needs, to spare every probe that's right.
     prove none_reads_low(@probes, old statuses, surface)
   }
 
